@@ -1,0 +1,153 @@
+// Reads a junction's description, which has one statement on each line. README.md has the format.
+import unicode
+import ./junction { Clearance, Junction, Kind, Movement, Seconds, Stage, max_number }
+
+// `line` is none if the mistake is in the description as a whole.
+pub data Mistake { line: Int?, message: Text }
+
+pub fn read(text: Str) -> Junction {
+  var draft = Draft {}
+  for index, line in text.trim_prefix("\u{feff}").lines() {
+    (statement, _) = line.cut('#')
+    draft.add(statement, index + 1) catch e { fail Mistake { line: index + 1, message: e.message } }
+  }
+
+  cycle = draft.cycle else fail Mistake { line: none, message: "there's no `cycle` line" }
+  if draft.stages.is_empty() {
+    fail Mistake { line: none, message: "there's no `stage` line" }
+  }
+
+  Junction {
+    cycle,
+    movements: draft.movements.values(),
+    clearances: draft.clearances.values(),
+    stages: draft.stages.values(),
+  }
+}
+
+// What the lines so far have said.
+type Draft {
+  cycle: Seconds? = none,
+  movements: Map<Text, Movement> = Map(),
+  positions: Map<Text, Size> = Map(),
+  clearances: Map<(Size, Size), Clearance> = Map(),
+  stages: Map<Text, Stage> = Map(),
+}
+
+type BadStatement { message: Text }
+
+fn bad(message: Str) -> BadStatement { BadStatement { message } }
+
+fn Draft.add(edit self, statement: Str, line: Int) {
+  words = unicode.words(statement)
+  keyword = words.first() else return
+  match keyword {
+    "cycle" => @add_cycle(words)
+    "vehicle" => @add_movement(:vehicle, words, line)
+    "pedestrian" => @add_movement(:pedestrian, words, line)
+    "clearance" => @add_clearance(words, line)
+    "stage" => @add_stage(statement, line)
+    else => fail bad("expected cycle, vehicle, pedestrian, clearance or stage, not `{keyword}`")
+  }
+}
+
+fn Draft.add_cycle(edit self, words: [Str]) {
+  [_, seconds] = words else fail bad("expected `cycle SECONDS`")
+  if @cycle is not none { fail bad("the cycle is given twice") }
+  @cycle = read_number("the cycle", seconds, least: 1)
+}
+
+fn Draft.add_movement(edit self, kind: Kind, words: [Str], line: Int) {
+  usage = "expected `{kind.name} NAME min-green SECONDS warning SECONDS`"
+  [_, name, ..] = words else fail bad(usage)
+  check_name(name)
+  if @movements.get(name) is some(earlier) {
+    fail bad("movement {name} is already declared on line {earlier.line}")
+  }
+
+  settings = read_settings(words[2..], ["min-green", "warning"], usage)
+  min_green = read_number("min-green", settings.get("min-green") else fail bad(usage), least: 1)
+  warning = read_number("warning", settings.get("warning") else fail bad(usage), least: 0)
+  @positions[name] = @movements.size
+  @movements[name] = Movement { name, kind, min_green, warning, line }
+}
+
+fn Draft.add_clearance(edit self, words: [Str], line: Int) {
+  usage = "expected `clearance FROM -> TO SECONDS`, or `<->` for both directions"
+  [_, from_name, arrow, to_name, number] = words else fail bad(usage)
+  if arrow is not "->" | "<->" { fail bad(usage) }
+  if from_name == to_name { fail bad("{from_name} can't conflict with itself") }
+
+  seconds = read_number("a clearance", number, least: 0)
+  @add_direction(from_name, to_name, seconds, line)
+  if arrow == "<->" { @add_direction(to_name, from_name, seconds, line) }
+}
+
+fn Draft.add_direction(edit self, from_name: Str, to_name: Str, seconds: Seconds, line: Int) {
+  from = @position(from_name)
+  to = @position(to_name)
+  if @clearances.get((from, to)) is some(earlier) {
+    fail bad("clearance {from_name} -> {to_name} is already given on line {earlier.line}")
+  }
+
+  @clearances[(from, to)] = Clearance { from, to, seconds, line }
+}
+
+fn Draft.add_stage(edit self, statement: Str, line: Int) {
+  usage = "expected `stage NAME [weight NUMBER] [min-green SECONDS]: MOVEMENT...`"
+  (head, some(body)) = statement.cut(':') else fail bad(usage)
+  words = unicode.words(head)
+  [_, name, ..] = words else fail bad(usage)
+  check_name(name)
+  if @stages.get(name) is some(earlier) {
+    fail bad("stage {name} is already declared on line {earlier.line}")
+  }
+
+  settings = read_settings(words[2..], ["weight", "min-green"], usage)
+  weight = read_number("weight", settings.get("weight") else "1", least: 0)
+  min_green = read_number("min-green", settings.get("min-green") else "1", least: 1)
+
+  var movements = Set<Int>()
+  for movement_name in unicode.words(body) {
+    movement = @position(movement_name)
+    if movements.has(movement) { fail bad("stage {name} lists {movement_name} twice") }
+    movements.add(movement)
+  }
+
+  if movements.is_empty() { fail bad("stage {name} allows no movement") }
+  @stages[name] = Stage { name, movements, min_green, weight, line }
+}
+
+fn Draft.position(self, name: Str) -> Size {
+  @positions.get(name) else fail bad("no movement named `{name}` is declared above this line")
+}
+
+// Reads pairs of words such as `warning 3`, which may come in any order.
+fn read_settings(words: [Str], keys: [Str], usage: Str) -> Map<Text, Text> {
+  var settings = Map<Text, Text>()
+  for pair in words.chunks(2) {
+    [key, value] = pair else fail bad(usage)
+    if not keys.has(key) { fail bad(usage) }
+    if settings.has(key) { fail bad("{key} is given twice") }
+    settings[key] = value
+  }
+
+  settings
+}
+
+fn read_number(what: Str, word: Str, least: Int) -> Seconds {
+  if word.parse_digits(10) is some(number) and least <= number <= max_number { return number }
+  fail bad("{what} has to be a whole number from {least} to {max_number}, not `{word}`")
+}
+
+// Names are printed as they are, so they can't hold anything that would upset a terminal or a
+// table.
+fn check_name(name: Str) {
+  for index, c in name.char_list() {
+    is_mark = unicode.category(c) is :nonspacing_mark | :spacing_mark
+    can_follow = is_mark or c is '_' | '-' | '.'
+    if not (unicode.is_letter(c) or unicode.is_digit(c) or (index > 0 and can_follow)) {
+      fail bad("`{name}` isn't a name: begin with a letter or digit, and go on with those or _ - .")
+    }
+  }
+}

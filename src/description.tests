@@ -1,0 +1,100 @@
+const two_roads = """
+  cycle 60
+  vehicle a min-green 10 warning 3
+  vehicle b min-green 7 warning 4
+  clearance a <-> b 2
+  stage one: a
+  stage two: b
+  """
+
+// Returns the mistake in a description, as "LINE: MESSAGE".
+fn mistake_in(text: Str) -> Text {
+  _ = read(text) catch e { return "{e.line else 0}: {e.message}" }
+  "none"
+}
+
+fn mistake_after_two_roads(lines: Str) -> Text { mistake_in("{two_roads}\n{lines}") }
+
+test "reads every kind of statement" {
+  parsed = read("""
+    # A comment
+    cycle 45
+
+    vehicle road min-green 10 warning 3  # and another
+    pedestrian straße warning 0 min-green 6
+    clearance road -> straße 2
+    clearance straße -> road 5
+    stage drive weight 3: road
+    stage walk min-green 8 :straße
+    """)
+
+  expect parsed == Junction {
+    cycle: 45,
+    movements: [
+      Movement { name: "road", kind: :vehicle, min_green: 10, warning: 3, line: 4 },
+      Movement { name: "straße", kind: :pedestrian, min_green: 6, warning: 0, line: 5 },
+    ],
+    clearances: [
+      Clearance { from: 0, to: 1, seconds: 2, line: 6 },
+      Clearance { from: 1, to: 0, seconds: 5, line: 7 },
+    ],
+    stages: [
+      Stage { name: "drive", movements: Set.of([0]), min_green: 1, weight: 3, line: 8 },
+      Stage { name: "walk", movements: Set.of([1]), min_green: 8, weight: 1, line: 9 },
+    ],
+  }
+}
+
+test "a two-way clearance is one in each direction" {
+  expect read(two_roads).clearances.map(c => (c.from, c.to, c.seconds)) == [(0, 1, 2), (1, 0, 2)]
+}
+
+test "reads a file from Windows" {
+  expect read("\u{feff}" + two_roads.replace("\n", "\r\n")) == read(two_roads)
+}
+
+test mistake_in {
+  ""                 => "0: there's no `cycle` line"
+  "cycle 60"         => "0: there's no `stage` line"
+  "cycle"            => "1: expected `cycle SECONDS`"
+  "cycle 0"          => "1: the cycle has to be a whole number from 1 to 999999999, not `0`"
+  "cycle 1.5"        => "1: the cycle has to be a whole number from 1 to 999999999, not `1.5`"
+  "cycle 1000000000" => "1: the cycle has to be a whole number from 1 to 999999999, not `1000000000`"
+  "phase a"          => "1: expected cycle, vehicle, pedestrian, clearance or stage, not `phase`"
+}
+
+test "a statement that's malformed gets its usage" {
+  expect mistake_after_two_roads(
+    each(
+      "vehicle",
+      "vehicle c min-green 5",
+      "vehicle c warning 3",
+      "vehicle c min-green 5 warning",
+      "vehicle c min-green 5 warning 3 speed 50",
+    )
+  ) == "7: expected `vehicle NAME min-green SECONDS warning SECONDS`"
+  expect mistake_after_two_roads(each("clearance a b 2", "clearance a <- b 2"))
+    == "7: expected `clearance FROM -> TO SECONDS`, or `<->` for both directions"
+  expect mistake_after_two_roads(each("stage three a", "stage : a", "stage three weight: a"))
+    == "7: expected `stage NAME [weight NUMBER] [min-green SECONDS]: MOVEMENT...`"
+}
+
+test mistake_after_two_roads {
+  "cycle 90"                           => "7: the cycle is given twice"
+  "pedestrian a min-green 5 warning 3" => "7: movement a is already declared on line 2"
+  "vehicle c warning 3 warning 4"      => "7: warning is given twice"
+  "vehicle c min-green 0 warning 3"    => "7: min-green has to be a whole number from 1 to 999999999, not `0`"
+  "clearance b -> a 3"                 => "7: clearance b -> a is already given on line 4"
+  "clearance a -> a 3"                 => "7: a can't conflict with itself"
+  "clearance a -> b -1"                => "7: a clearance has to be a whole number from 0 to 999999999, not `-1`"
+  "clearance a -> c 3"                 => "7: no movement named `c` is declared above this line"
+  "stage one: b"                       => "7: stage one is already declared on line 5"
+  "stage three:"                       => "7: stage three allows no movement"
+  "stage three: a a"                   => "7: stage three lists a twice"
+  "stage a,b: a"                       => "7: `a,b` isn't a name: begin with a letter or digit, and go on with those or _ - ."
+}
+
+test "damaged text is read or refused" (position: u8, inserted: Text) {
+  at = Int(position) % two_roads.size
+  _ = mistake_in(two_roads[..at] + inserted + two_roads[at + 1..])
+}

@@ -1,0 +1,31 @@
+// A junction as its engineer describes it. Movements and stages are referred to by their positions
+// in the Junction's lists, and each `line` is where the description says so.
+
+// The spec sets no limit. Nine digits keep every sum of seconds far inside an Int.
+pub const max_number = 999_999_999
+
+pub type Seconds = Int where 0 <= it <= max_number
+pub type Weight = Int where 0 <= it <= max_number
+
+pub type Kind = vehicle | pedestrian
+
+// The warning follows each green. It's amber for a vehicle, and flashes for a pedestrian.
+pub data Movement { name: Text, kind: Kind, min_green: Seconds, warning: Seconds, line: Int }
+  where min_green >= 1
+
+// Two movements conflict, and `from` has to be red for `seconds` before `to` turns green.
+pub data Clearance { from: Size, to: Size, seconds: Seconds, line: Int }
+
+// All of a stage's movements are green together for at least `min_green`.
+pub data Stage { name: Text, movements: Set<Int>, min_green: Seconds, weight: Weight, line: Int }
+  where min_green >= 1
+
+pub fn Stage.allows(self, movement: Int) -> Bool { @movements.has(movement) }
+
+// The stages run in order, and the first follows the last.
+pub data Junction {
+  cycle: Seconds,
+  movements: List<Movement>,
+  clearances: List<Clearance>,
+  stages: List<Stage>,
+} where cycle >= 1, stages.size >= 1
