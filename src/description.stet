@@ -17,11 +17,52 @@ pub fn read(text: Str) -> Junction {
     fail Mistake { line: none, message: "there's no `stage` line" }
   }
 
-  Junction {
+  described = Junction {
     cycle,
     movements: draft.movements.values(),
     clearances: draft.clearances.values(),
     stages: draft.stages.values(),
+  }
+
+  check_clearances(described)
+  check_stages(described)
+  described
+}
+
+// A missing direction is refused and not taken as 0, since that guess could cause a collision.
+fn check_clearances(described: Junction) {
+  given = Set.of(described.clearances.map(clearance => (clearance.from, clearance.to)))
+  for clearance in described.clearances {
+    if given.has((clearance.to, clearance.from)) { continue }
+    from = described.movements[clearance.from].name
+    to = described.movements[clearance.to].name
+    fail Mistake {
+      line: clearance.line,
+      message: "{from} and {to} conflict, so `clearance {to} -> {from}` is needed too",
+    }
+  }
+}
+
+fn check_stages(described: Junction) {
+  for stage in described.stages {
+    clearance = described.clearances.first_where(c => stage.allows(c.from) and stage.allows(c.to))
+      else continue
+    from = described.movements[clearance.from].name
+    to = described.movements[clearance.to].name
+    fail Mistake {
+      line: stage.line,
+      message: "stage {stage.name} allows {from} and {to}, which conflict (line {clearance.line})",
+    }
+  }
+
+  for index, movement in described.movements {
+    if not described.stages.any(stage => stage.allows(index)) {
+      fail Mistake { line: movement.line, message: "no stage allows {movement.name}" }
+    }
+  }
+
+  if described.stages.all(stage => stage.weight == 0) {
+    fail Mistake { line: none, message: "every weight is 0, so no stage can take spare seconds" }
   }
 }
 

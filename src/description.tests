@@ -94,6 +94,16 @@ test mistake_after_two_roads {
   "stage a,b: a"                       => "7: `a,b` isn't a name: begin with a letter or digit, and go on with those or _ - ."
 }
 
+test "a description that contradicts itself or leaves a gap is refused" {
+  expect mistake_after_two_roads("stage both: b a")
+    == "7: stage both allows a and b, which conflict (line 4)"
+  expect mistake_after_two_roads("vehicle c min-green 5 warning 3") == "7: no stage allows c"
+  expect mistake_in(two_roads.replace("<->", "->"))
+    == "4: a and b conflict, so `clearance b -> a` is needed too"
+  expect mistake_in(two_roads.replace(":", " weight 0:"))
+    == "0: every weight is 0, so no stage can take spare seconds"
+}
+
 test "damaged text is read or refused" (position: u8, inserted: Text) {
   at = Int(position) % two_roads.size
   _ = mistake_in(two_roads[..at] + inserted + two_roads[at + 1..])
