@@ -29,3 +29,7 @@ pub data Junction {
   clearances: List<Clearance>,
   stages: List<Stage>,
 } where cycle >= 1, stages.size >= 1
+
+pub fn Junction.stage_after(self, stage: Size) -> Size { (stage + 1) % @stages.size }
+
+pub fn Junction.stage_before(self, stage: Size) -> Size { (stage - 1).floor_mod(@stages.size) }

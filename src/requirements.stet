@@ -1,0 +1,111 @@
+// Turns a junction's minimum greens, warnings and clearances into gaps between the ends of stages.
+//
+// When a stage ends, so does the green of each of its movements that the next stage doesn't allow.
+// The next stage's movements turn green one by one, each as soon as it may. So the stages' ends
+// decide every light, and they're all that has to be chosen.
+import ./junction { Junction, Seconds }
+import ./ring { Gap }
+
+// One time that has to pass. Each case holds a position in one of the Junction's lists.
+pub type Need =
+  | warning(movement: Size)
+  | red(movement: Size)  // between a movement's warning and its own next green
+  | clearance(clearance: Size)
+  | min_green(movement: Size)
+  | stage_green(stage: Size)
+
+const min_red = 1
+
+pub fn Need.seconds(self, junction: Junction) -> Seconds {
+  match self {
+    :warning(movement) => junction.movements[movement].warning
+    :red(_) => min_red
+    :clearance(clearance) => junction.clearances[clearance].seconds
+    :min_green(movement) => junction.movements[movement].min_green
+    :stage_green(stage) => junction.stages[stage].min_green
+  }
+}
+
+// A green can't begin until these needs have passed, one after another, since stage `after` ended.
+pub data Wait { after: Size, needs: List<Need> }
+
+pub fn Wait.seconds(self, junction: Junction) -> Int { @needs.sum(need => need.seconds(junction)) }
+
+// One unbroken green, from stage `first` to the end of stage `last`, which may be in the next
+// cycle.
+pub data Run { movement: Size, first: Size, last: Size, waits: List<Wait> }
+
+// A movement that every stage allows has no runs, since its green never begins or ends.
+pub fn runs(junction: Junction) -> List<Run> {
+  var found = List<Run>()
+  for first, stage in junction.stages {
+    previous = junction.stage_before(first)
+    for movement in stage.movements {
+      if junction.stages[previous].allows(movement) { continue }
+      var last = first
+      while junction.stages[junction.stage_after(last)].allows(movement) {
+        last = junction.stage_after(last)
+      }
+
+      found.push(Run { movement, first, last, waits: waits(junction, movement, first) })
+    }
+  }
+
+  found
+}
+
+// Returns all that a movement waits for before it turns green for stage `first`. A conflicting
+// movement may have ended several stages ago, and still be clearing if those were short.
+fn waits(junction: Junction, movement: Size, first: Size) -> List<Wait> {
+  var found: List<Wait> = [Wait { after: junction.stage_before(first), needs: [] }]
+  for index, clearance in junction.clearances {
+    if clearance.to != movement { continue }
+    after = latest_stage(junction, clearance.from, before: first)
+    found.push(Wait { after, needs: [:warning(clearance.from), :clearance(index)] })
+  }
+
+  after = latest_stage(junction, movement, before: first)
+  found.push(Wait { after, needs: [:warning(movement), :red(movement)] })
+  found
+}
+
+fn latest_stage(junction: Junction, movement: Size, before: Size) -> Size {
+  earlier = junction.stages[..before].find_last_where(stage => stage.allows(movement))
+  earlier
+    else junction.stages.find_last_where(stage => stage.allows(movement))
+    else panic("some stage allows each movement")
+}
+
+// The needs come one after another, and add up to the gap.
+pub data Requirement { gap: Gap, needs: List<Need> }
+
+// Returns the longest requirement between each pair of stages that has any, in order of `gap.to`.
+pub fn of(junction: Junction) -> List<Requirement> {
+  var longest = Map<(Size, Size), Requirement>()
+  for run in runs(junction) {
+    for wait in run.waits {
+      keep_longest(edit longest, then(junction, wait, :min_green(run.movement), run.last))
+      keep_longest(edit longest, then(junction, wait, :stage_green(run.first), run.first))
+    }
+  }
+
+  // A stage takes its time even if no movement begins in it.
+  for stage in 0..junction.stages.size {
+    no_wait = Wait { after: junction.stage_before(stage), needs: [] }
+    keep_longest(edit longest, then(junction, no_wait, :stage_green(stage), stage))
+  }
+
+  longest.values().sorted_by(requirement => requirement.gap.to)
+}
+
+// Requires a wait, and then a green, before stage `to` ends.
+fn then(junction: Junction, wait: Wait, green: Need, to: Size) -> Requirement {
+  seconds = wait.seconds(junction) + green.seconds(junction)
+  Requirement { gap: Gap { from: wait.after, to, seconds }, needs: wait.needs + [green] }
+}
+
+fn keep_longest(edit longest: Map<(Size, Size), Requirement>, take requirement: Requirement) {
+  pair = (requirement.gap.from, requirement.gap.to)
+  if longest.get(pair) is some(kept) and kept.gap.seconds >= requirement.gap.seconds { return }
+  longest[pair] = requirement
+}
