@@ -1,0 +1,99 @@
+// Decides how long each stage lasts. A stage's length runs from the end of the stage before it, so
+// it includes the change of lights that leads into it.
+import decimal
+import ./junction { Junction }
+import ./requirements { Requirement }
+import ./ring { Gap }
+
+// For each stage, its length in the shortest possible cycle, and its share of what's left.
+pub data Plan { needed: List<Int>, spare: List<Int> }
+
+pub fn Plan.lengths(self) -> List<Int> { added(@needed, @spare) }
+
+// Each requirement in the chain begins where the one before ends, and the last leads to the first.
+pub data TooShort { shortest_cycle: Int, chain: List<Requirement> }
+
+pub fn make(junction: Junction) -> Plan {
+  required = requirements.of(junction)
+  gaps = required.map(requirement => requirement.gap)
+  shortest = ring.shortest_cycle(junction.stages.size, gaps)
+  if shortest.cycle > junction.cycle {
+    fail TooShort { shortest_cycle: shortest.cycle, chain: shortest.chain.map(at => required[at]) }
+  }
+
+  // A longer stage only widens the gaps that span it, so spare seconds can go anywhere.
+  weights: List<Int> = junction.stages.map(stage => Int(stage.weight))
+  Plan {
+    needed: needed_lengths(junction, gaps, shortest.cycle),
+    spare: divide(junction.cycle - shortest.cycle, weights),
+  }
+}
+
+// Returns lengths that add up to the shortest cycle. Each stage starts with what it needs by
+// itself. What's left is needed by gaps that span several stages, and it's dealt out by weight, in
+// rounds, among the stages that can take more without making the cycle longer.
+fn needed_lengths(junction: Junction, gaps: [Gap], cycle: Int) -> List<Int> {
+  var lengths = List.filled(junction.stages.size, 0)
+  for gap in gaps {
+    if gap.from == junction.stage_before(gap.to) {
+      lengths[gap.to] = max(lengths[gap.to], gap.seconds)
+    }
+  }
+
+  while lengths.sum() < cycle {
+    weights = growth_weights(junction, gaps, cycle, lengths)
+
+    // One second always fits, since it goes to a stage that has room for it.
+    var fitting = 1, too_many = cycle - lengths.sum() + 1
+    while too_many - fitting > 1 {
+      middle = fitting + (too_many - fitting) / 2
+      if has_room(junction, gaps, cycle, added(lengths, divide(middle, weights))) {
+        fitting = middle
+      } else {
+        too_many = middle
+      }
+    }
+
+    lengths = added(lengths, divide(fitting, weights))
+  }
+
+  lengths
+}
+
+// Returns the weight of each stage that has room for another second, and 0 for the others. If only
+// stages of weight 0 have room, they share alike.
+fn growth_weights(junction: Junction, gaps: [Gap], cycle: Int, lengths: [Int]) -> List<Int> {
+  can_grow = List.filled_by(lengths.size, stage => {
+    var longer = copy lengths
+    longer[stage] += 1
+    has_room(junction, gaps, cycle, longer)
+  })
+
+  weights = List.filled_by(lengths.size, stage => {
+    if can_grow[stage] { Int(junction.stages[stage].weight) } else { 0 }
+  })
+
+  if weights.sum() > 0 {
+    weights
+  } else {
+    can_grow.map(can => if can { 1 } else { 0 })
+  }
+}
+
+// Whether the gaps can still be met if each stage is at least this long.
+fn has_room(junction: Junction, gaps: [Gap], cycle: Int, lengths: [Int]) -> Bool {
+  own_gaps = List.filled_by(lengths.size, stage => {
+    Gap { from: junction.stage_before(stage), to: stage, seconds: lengths[stage] }
+  })
+
+  ring.fits(lengths.size, own_gaps + gaps, cycle)
+}
+
+// Divides seconds by the largest remainder method. A tie goes to the earlier stage.
+fn divide(seconds: Int, weights: [Int]) -> List<Int> {
+  decimal.split_by_weights(seconds, weights) else panic("some stage has a weight")
+}
+
+fn added(left: [Int], right: [Int]) -> List<Int> {
+  List.filled_by(left.size, stage => left[stage] + right[stage])
+}
