@@ -1,0 +1,102 @@
+// Lays out the lights for one cycle, given the length of each stage.
+import ./junction { Junction }
+import ./requirements { Run }
+
+pub type Light = green | warning | red
+
+// The seconds from `start` up to but not including `end`, in which no light changes.
+pub data Interval {
+  start: Int,
+  end: Int,
+  stage: Size,
+  is_change: Bool,      // true while some movement of `stage` is still waiting for its green
+  lights: List<Light>,  // one for each movement
+}
+
+pub fn Interval.shows(self, movement: Int, light: Light) -> Bool { @lights.get(movement) == light }
+
+// Second 0 is the first in which all of the first stage's movements are green.
+pub fn lay_out(junction: Junction, lengths: [Int]) -> List<Interval> {
+  layout = Layout.new(junction, lengths)
+  origin = layout.stages[0].all_green
+
+  var starts = layout.moments().map(moment => layout.since(origin, moment)).sorted()
+  starts.dedup()
+
+  List.filled_by(starts.size, index => {
+    moment = (origin + starts[index]) % junction.cycle
+    stage = layout.stages.partition_point(times => times.end <= moment)
+    Interval {
+      start: starts[index],
+      end: if index + 1 < starts.size { starts[index + 1] } else { junction.cycle },
+      stage,
+      is_change: moment < layout.stages[stage].all_green,
+      lights: layout.greens.map(greens => layout.light(greens, moment)),
+    }
+  })
+}
+
+// The times here are counted from the end of the last stage.
+type Layout {
+  cycle: Int,
+  stages: List<StageTimes>,
+  greens: List<List<Green>>,  // for each movement, and empty if it's always green
+}
+
+type StageTimes { start: Int, all_green: Int, end: Int }
+type Green { start: Int, seconds: Int, warning: Int }
+
+fn Layout.new(junction: Junction, lengths: [Int]) -> Layout {
+  var stages = List<StageTimes>(), start = 0
+  for length in lengths {
+    stages.push(StageTimes { start, all_green: start, end: start + length })
+    start += length
+  }
+
+  greens = List.filled(junction.movements.size, List<Green>())
+  var layout = Layout { cycle: junction.cycle, stages, greens }
+  for run in requirements.runs(junction) { layout.add(junction, run) }
+  layout
+}
+
+// Turns a movement green as soon as all its waits are over.
+fn Layout.add(edit self, junction: Junction, run: Run) {
+  change = @stages[run.first].start
+  var start = change
+  for wait in run.waits {
+    already_waited = @since(@stages[wait.after].end, change)
+    start = max(start, change + wait.seconds(junction) - already_waited)
+  }
+
+  @stages[run.first].all_green = max(@stages[run.first].all_green, start)
+  seconds = @since(start, @stages[run.last].end)
+  warning = junction.movements[run.movement].warning
+  @greens[run.movement].push(Green { start, seconds, warning })
+}
+
+// Returns the seconds from one moment until the cycle next reaches another.
+fn Layout.since(self, from: Int, to: Int) -> Int { (to - from).floor_mod(@cycle) }
+
+// Returns each moment at which a stage or a light changes. A green only ends where a stage does.
+fn Layout.moments(self) -> List<Int> {
+  var moments = @stages.map(times => times.end)
+  for greens in @greens {
+    for green in greens {
+      moments.push(green.start)
+      moments.push(green.start + green.seconds + green.warning)
+    }
+  }
+
+  moments
+}
+
+fn Layout.light(self, greens: [Green], moment: Int) -> Light {
+  if greens.is_empty() { return :green }
+  for green in greens {
+    elapsed = @since(green.start, moment)
+    if elapsed < green.seconds { return :green }
+    if elapsed < green.seconds + green.warning { return :warning }
+  }
+
+  :red
+}
