@@ -3,7 +3,7 @@
 // The spec functions state each rule about single seconds. The checks work on whole intervals, so
 // they take no longer for a long cycle.
 import ./junction { Junction }
-import ./timetable { Interval }
+import ./timetable { Interval, Light }
 
 // The time from one second of the cycle until the next time that it reaches another.
 pub spec fn elapsed(junction: Junction, from: Int, to: Int) -> Int {
@@ -44,6 +44,40 @@ pub spec fn never_green_together(junction: Junction, table: [Interval]) -> Bool 
   }
 }
 
+// A movement shows this light in each of the `seconds` that begin at `start`.
+pub spec fn shows_for(
+  junction: Junction,
+  table: [Interval],
+  movement: Int,
+  light: Light,
+  start: Int,
+  seconds: Int,
+) -> Bool {
+  every interval in table {
+    every second in interval.start..interval.end {
+      if elapsed(junction, start, second) < seconds { interval.shows(movement, light) }
+    }
+  }
+}
+
+// Each green lasts its minimum, and is followed by exactly its warning, and then by red.
+pub spec fn greens_are_complete(junction: Junction, table: [Interval]) -> Bool {
+  every index, movement in junction.movements {
+    every at, before in table {
+      after = table[if at + 1 < table.size { at + 1 } else { 0 }]
+      match (before.shows(index, :green), after.shows(index, :green)) {
+        (false, true) => shows_for(junction, table, index, :green, after.start, movement.min_green)
+        (true, false) => {
+          red_at = (after.start + movement.warning) % junction.cycle
+          shows_for(junction, table, index, :warning, after.start, movement.warning)
+            and shows_for(junction, table, index, :red, red_at, 1)
+        }
+        else => true
+      }
+    }
+  }
+}
+
 pub fn check_cycle(junction: Junction, table: [Interval]) -> Bool {
   claim if result { fills_cycle(junction, table) }
   claim if result {
@@ -74,6 +108,75 @@ pub fn check_clearances(junction: Junction, table: [Interval]) -> Bool {
         or not overlaps(junction, entering, leaving.start, blocked)
     })
   }))
+}
+
+pub fn check_greens(junction: Junction, table: [Interval]) -> Bool {
+  proved require fills_cycle(junction, table)
+  claim if result { greens_are_complete(junction, table) }
+
+  for index, movement in junction.movements {
+    for at, before in table {
+      after = table[if at + 1 < table.size { at + 1 } else { 0 }]
+      is_right = match (before.shows(index, :green), after.shows(index, :green)) {
+        (true, true) => true
+        (false, true) => holds(junction, table, index, :green, after.start, movement.min_green)
+        (true, false) => {
+          red_at = (after.start + movement.warning) % junction.cycle
+          holds(junction, table, index, :warning, after.start, movement.warning)
+            and holds(junction, table, index, :red, red_at, 1)
+        }
+        (false, false) => before.shows(index, :warning) or after.shows(index, :red)
+      }
+
+      if not is_right { return false }
+    }
+  }
+
+  true
+}
+
+// Whether a movement shows this light throughout the `seconds` that begin at `start`.
+fn holds(
+  junction: Junction,
+  table: [Interval],
+  movement: Int,
+  light: Light,
+  start: Int,
+  seconds: Int,
+) -> Bool {
+  proved require fills_cycle(junction, table), 0 <= start < junction.cycle
+  claim if result { shows_for(junction, table, movement, light, start, seconds) }
+
+  table.all(
+    interval => interval.shows(movement, light) or not overlaps(junction, interval, start, seconds)
+  )
+}
+
+// The stages come once each, in order and for their minimum, and only their movements are green.
+// During a change, those that the two stages share stay green.
+pub fn check_stages(junction: Junction, table: [Interval]) -> Bool {
+  if not table.all(interval => interval.stage < junction.stages.size) { return false }
+
+  // The change into the first stage comes at the end of the table.
+  order = table.map(it => (it.stage == 0 and it.is_change, it.stage, not it.is_change))
+  if not order.is_sorted() { return false }
+
+  for index, stage in junction.stages {
+    own = table.filter(interval => interval.stage == index and not interval.is_change)
+    if own.sum(interval => interval.end - interval.start) < stage.min_green { return false }
+  }
+
+  for interval in table {
+    stage = junction.stages[interval.stage]
+    previous = junction.stages[junction.stage_before(interval.stage)]
+    for movement in 0..junction.movements.size {
+      may_wait = interval.is_change and not previous.allows(movement)
+      is_green = interval.shows(movement, :green)
+      if is_green != stage.allows(movement) and (is_green or not may_wait) { return false }
+    }
+  }
+
+  true
 }
 
 // Whether any of an interval is within the `seconds` that begin at `start`, which may run on into

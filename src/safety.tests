@@ -55,3 +55,36 @@ test are_cleared {
   "GGGw........", "....GGGGww.." => false  // a second too soon
   "GGGw........", ".....GGGGww." => false  // a second too soon, across the end of the cycle
 }
+
+fn is_complete(b: Str) -> Bool {
+  junction = description.read(crossing)
+  table = table_of("000bb111aaaa", "GGGw........", b, "GGGGGGGGGGGG")
+  check_cycle(junction, table) and check_greens(junction, table)
+}
+
+test is_complete {
+  ".....GGGww.." => true
+  "Gww........G" => true
+  "w........GGw" => true
+  ".......Gww.." => false  // a short green
+  "ww.........G" => false  // a short green, at the end of the cycle
+  ".....GGGw..." => false  // a short warning
+  ".....GGGwww." => false  // a long warning
+  "GGwwGGww...." => false  // no red
+  ".w...GGGww.." => false  // a warning without a green
+}
+
+fn follows_stages(stages: Str, a: Str, c: Str) -> Bool {
+  check_stages(description.read(crossing), table_of(stages, a, ".....GGGww..", c))
+}
+
+test follows_stages {
+  "000bb111aaaa", "GGGw........", "GGGGGGGGGGGG" => true
+  "000bb111aaaa", "GGGw.......G", "GGGGGGGGGGGG" => true   // a begins during the change
+  "000bb111aaaa", "GGGw........", "GGGw.GGGGGGG" => false  // c stops between its stages
+  "000bb111aaaa", "GGGw........", "GGGGGGGGGGw." => false  // and across the end of the cycle
+  "000bb111aaaa", "GGGGw.......", "GGGGGGGGGGGG" => false  // a outlasts its stage
+  "000bb111aaaa", ".GGw........", "GGGGGGGGGGGG" => false  // a misses part of its stage
+  "000bbbb1aaaa", "GGGw........", "GGGGGGGGGGGG" => false  // a short stage
+  "000bb111aa00", "GGGw......GG", "GGGGGGGGGGGG" => false  // a stage out of order
+}
