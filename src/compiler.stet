@@ -1,0 +1,28 @@
+// Lowers a junction's stages to a table of lights, and checks the table before anyone sees it.
+import ./junction { Junction }
+import ./plan { Plan }
+import ./safety
+import ./timetable { Interval }
+
+pub data Timing { plan: Plan, table: List<Interval> }
+
+// Fails with plan.TooShort if the requirements don't fit in the cycle.
+pub fn compile(junction: Junction) -> Timing {
+  claim if succeeds { safety.never_green_together(junction, result.table) }
+  claim if succeeds { safety.clearances_hold(junction, result.table) }
+  claim if succeeds { safety.fills_cycle(junction, result.table) }
+  claim if succeeds {
+    result.table.sum(interval => interval.end - interval.start) == junction.cycle
+  }
+
+  claim if succeeds { safety.greens_are_complete(junction, result.table) }
+  claim if succeeds { safety.check_stages(junction, result.table) }
+
+  chosen = plan.make(junction)
+  table = timetable.lay_out(junction, chosen.lengths())
+  if not safety.check_cycle(junction, table) { panic("the intervals don't fill the cycle") }
+  if not safety.check_clearances(junction, table) { panic("the table breaks a clearance") }
+  if not safety.check_greens(junction, table) { panic("the table breaks a green or a warning") }
+  if not safety.check_stages(junction, table) { panic("the table doesn't follow the stages") }
+  Timing { plan: chosen, table }
+}

@@ -1,0 +1,118 @@
+// Compares the compiler with a model: a controller that steps through the stages a second at a
+// time, and a search that tries every length for every stage. The model calls none of the
+// compiler's code.
+import random
+import ./description
+import ./timetable { Light }
+
+// Returns the lights in each second, from when the first stage is all green. Returns none if stages
+// of these lengths would cut a minimum green short.
+fn run_controller(junction: Junction, lengths: [Int]) -> List<List<Light>>? {
+  count = junction.movements.size
+  var green_for = List.filled(count, 0), stopped_for = List.filled(count, 1000)
+  var seconds = List<List<Light>>(), origin = 0
+
+  // The first lap starts from a junction that's all red, so it isn't judged.
+  for lap in 0..3 {
+    for index, stage in junction.stages {
+      for m, movement in junction.movements {
+        is_ending = green_for[m] > 0 and not stage.movements.has(m)
+        if is_ending and lap > 0 and green_for[m] < movement.min_green { return none }
+
+        if is_ending { green_for[m] = 0 }
+      }
+
+      var all_green_for = 0
+      for _ in 0..lengths[index] {
+        lights = List.filled_by(count, m => {
+          if stage.movements.has(m) and (green_for[m] > 0 or may_start(junction, stopped_for, m)) {
+            Light.green
+          } else if stopped_for[m] < junction.movements[m].warning {
+            Light.warning
+          } else {
+            Light.red
+          }
+        })
+
+        for m, light in lights {
+          if light == :green { green_for[m] += 1 }
+          stopped_for[m] = if light == :green { 0 } else { stopped_for[m] + 1 }
+        }
+
+        if stage.movements.all(m => lights[m] == :green) { all_green_for += 1 }
+        if lap == 2 and index == 0 and all_green_for == 0 { origin += 1 }
+        if lap == 2 { seconds.push(lights) }
+      }
+
+      if lap > 0 and all_green_for < stage.min_green { return none }
+    }
+  }
+
+  seconds[origin..] + seconds[..origin]
+}
+
+fn may_start(junction: Junction, stopped_for: [Int], m: Int) -> Bool {
+  stopped_for[m] > junction.movements[m].warning and junction.clearances.all(c => {
+    c.to != m or stopped_for[c.from] >= junction.movements[c.from].warning + c.seconds
+  })
+}
+
+// Whether the remaining seconds can be given to the remaining stages in any way that works.
+fn any_lengths_work(junction: Junction, chosen: [Int], remaining: Int) -> Bool {
+  if chosen.size == junction.stages.size - 1 {
+    return remaining > 0 and run_controller(junction, chosen + [remaining]) is not none
+  }
+
+  for length in 1..remaining {
+    if any_lengths_work(junction, chosen + [length], remaining - length) { return true }
+  }
+
+  false
+}
+
+// Describes a junction that's valid apart from its cycle, with times below `longest`.
+fn random_junction(seed: u32, most_stages: Int, most_movements: Int, longest: Int) -> Junction {
+  var rng = random.new(seed), text = "cycle 1\n"
+  movement_count = 1 + rng.below(most_movements)
+  var stages = List.filled_by(1 + rng.below(most_stages), _ => Set.of([rng.below(movement_count)]))
+  for m in 0..movement_count {
+    text.add("vehicle m{m} min-green {1 + rng.below(longest)} warning {rng.below(longest)}\n")
+    for _ in 0..=rng.below(2) { stages[rng.below(stages.size)].add(m) }
+    for other in 0..m {
+      if stages.any(stage => stage.has(m) and stage.has(other)) or rng.below(3) == 0 { continue }
+      text.add("clearance m{m} -> m{other} {rng.below(longest)}\n")
+      text.add("clearance m{other} -> m{m} {rng.below(longest)}\n")
+    }
+  }
+
+  weighted = rng.below(stages.size)
+  for index, stage in stages {
+    weight = rng.below(3) + if index == weighted { 1 } else { 0 }
+    names = stage.map(m => "m{m}").join(" ")
+    text.add("stage s{index} weight {weight} min-green {1 + rng.below(2)}: {names}\n")
+  }
+
+  description.read(text)
+}
+
+fn shortest_cycle(junction: Junction) -> Int {
+  _ = compile(junction) catch too_short { return too_short.shortest_cycle }
+  junction.cycle
+}
+
+test "the table is what a controller would show" (seed: u32, spare: u8) {
+  for variant in 0..10 {
+    drawn = random_junction(seed +% u32(variant), most_stages: 7, most_movements: 8, longest: 15)
+    junction = Junction { ..drawn, cycle: shortest_cycle(drawn) + spare % 30 * (variant % 2) }
+    timing = compile(junction)
+    seconds = timing.table.flat_map(row => List.filled(row.end - row.start, row.lights))
+    expect run_controller(junction, timing.plan.lengths()) == seconds
+  }
+}
+
+test "no lengths work in a cycle that's called too short" (seed: u32) {
+  junction = random_junction(seed, most_stages: 4, most_movements: 5, longest: 5)
+  shortest = shortest_cycle(junction)
+  expect any_lengths_work(junction, [], shortest)
+  expect not any_lengths_work(junction, [], shortest - 1)
+}
