@@ -1,4 +1,4 @@
-// stages [FILE]
+// stages [--csv] [FILE]
 //
 // Reads a junction's description, and prints its timing table. Only this module uses ports.
 import cli
@@ -11,6 +11,7 @@ import ./report
 // Compiles a junction's stages to a second-by-second table of lights.
 data Options {
   file: cli.FileOrDash?,  // the junction's description, or else standard input
+  csv: Bool,              // print only the lights, with a row for each second
 }
 
 Options is cli.Cli { file as "FILE" }
@@ -38,7 +39,13 @@ fn main() -> u8 {
     return complain(too_short_code, "{source}: the cycle needs {too_short.shortest_cycle} s")
   }
 
-  io.with_stdout(add => add(report.review(junction, timing))) catch e {
+  io.with_stdout(add => {
+    if options.csv {
+      report.csv(junction, timing.table, add)
+    } else {
+      report.review(junction, timing, add)
+    }
+  }) catch e {
     return complain(lost_output_code, "the output is incomplete: {e}")
   }
 

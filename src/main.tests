@@ -28,6 +28,11 @@ const crossing_review = """
      24   29        5  to drive  red    flash
      29   30        1  to drive  red    red
 
+  Second by second: G is green, a is amber, f is flashing and . is red
+        0         10        20
+  road  GGGGGGGGGGGGGaaa..............
+  walk  ..................GGGGGGfffff.
+
   """
 
 fn with_tool(scene: fn()) {
@@ -46,6 +51,41 @@ test "prints the timing of a file or of standard input" with scenarios {
   with_tool(() => {
     expect run_command("crossing") == CommandResult { stdout: crossing_review }
     expect run_command(each("", "-"), input: crossing) == CommandResult { stdout: crossing_review }
+  })
+}
+
+test "a long cycle's chart goes on in a second block" with scenarios {
+  with_tool(() => {
+    lines = run_command("", input: crossing.replace("cycle 30", "cycle 71")).stdout.lines()
+    expect lines.last_items(7).join("\n") == """
+            0         10        20        30        40        50
+      road  GGGGGGGGGGGGGGGGGGGGGGGGGGGGGGGGGGGGGGGGGGGGaaa.............
+      walk  .................................................GGGGGGGGGGG
+
+            60        70
+      road  ...........
+      walk  GGGGGfffff.
+      """
+  })
+}
+
+test "--csv has a row for each second" with scenarios {
+  var expected = "second,stage,road,walk\n"
+  for second in 0..30 {
+    cells = match second {
+      0..=12 => "drive,GREEN,red"
+      13..=15 => "to cross,amber,red"
+      16..=17 => "to cross,red,red"
+      18..=23 => "cross,red,GREEN"
+      24..=28 => "to drive,red,flash"
+      else => "to drive,red,red"
+    }
+
+    expected.add("{second},{cells}\n")
+  }
+
+  with_tool(() => {
+    expect run_command("--csv crossing") == CommandResult { stdout: expected }
   })
 }
 

@@ -1,13 +1,31 @@
 // Writes a timing for an engineer to review.
+import io
 import unicode
 import ./compiler { Timing }
 import ./junction { Junction, Kind }
 import ./timetable { Interval, Light }
 
-pub fn review(junction: Junction, timing: Timing) -> Text {
+const seconds_per_row = 60
+const seconds_per_tick = 10
+
+pub fn review(junction: Junction, timing: Timing, add: fn([u8]) fails io.Error) {
   needed = timing.plan.needed.sum()
-  summary = "Cycle of {junction.cycle} s: {needed} s needed, {timing.plan.spare.sum()} s spare\n"
-  [summary, stage_table(junction, timing), interval_table(junction, timing.table)].join("\n")
+  add("Cycle of {junction.cycle} s: {needed} s needed, {timing.plan.spare.sum()} s spare\n")
+  add("\n{stage_table(junction, timing)}")
+  add("\n{interval_table(junction, timing.table)}")
+  add("\nSecond by second: G is green, a is amber, f is flashing and . is red")
+  for start in 0..junction.cycle by seconds_per_row {
+    add("\n{chart(junction, timing.table, start, min(start + seconds_per_row, junction.cycle))}")
+  }
+}
+
+// Writes a row for each second. A name never holds a comma or a quote, so none needs quoting.
+pub fn csv(junction: Junction, table: [Interval], add: fn([u8]) fails io.Error) {
+  add("second,stage,{junction.movements.map(movement => movement.name).join(",")}\n")
+  for interval in table {
+    cells = stage_and_lights(junction, interval).join(",")
+    for second in interval.start..interval.end { add("{second},{cells}\n") }
+  }
 }
 
 fn stage_table(junction: Junction, timing: Timing) -> Text {
@@ -40,15 +58,44 @@ fn stage_and_lights(junction: Junction, interval: Interval) -> List<Text> {
   stage = junction.stages[interval.stage].name
   var cells: List<Text> = [if interval.is_change { "to {stage}" } else { stage }]
   for index, movement in junction.movements {
-    cells.push(light_name(movement.kind, interval.lights[index]))
+    cells.push(aspect(movement.kind, interval.lights[index]).word)
   }
 
   cells
 }
 
-table light_name(kind: Kind, light: Light) -> Str {
-  _           | :green   => "GREEN"
-  :vehicle    | :warning => "amber"
-  :pedestrian | :warning => "flash"
-  _           | :red     => "red"
+// Draws the seconds from `start` up to `end`, with a row for each movement and a letter for each
+// second.
+fn chart(junction: Junction, table: [Interval], start: Int, end: Int) -> Text {
+  var ruler = ""
+  for second in start..end by seconds_per_tick {
+    ruler = ruler.pad_end(second - start) + "{second}"
+  }
+
+  showing = List.filled_by(end - start, offset => {
+    table.partition_point(interval => interval.end <= start + offset)
+  })
+
+  var rows: List<List<Text>> = [["", ruler]]
+  for index, movement in junction.movements {
+    letters = showing.map(at => aspect(movement.kind, table[at].lights[index]).letter)
+    rows.push([movement.name, letters.join("")])
+  }
+
+  unicode.format_table(rows, [])
+}
+
+// How a light is printed.
+table Aspect | word: Str | letter: Str {
+  green      | "GREEN"   | "G"
+  amber      | "amber"   | "a"
+  flashing   | "flash"   | "f"
+  red        | "red"     | "."
+}
+
+table aspect(kind: Kind, light: Light) -> Aspect {
+  _           | :green   => :green
+  :vehicle    | :warning => :amber
+  :pedestrian | :warning => :flashing
+  _           | :red     => :red
 }
