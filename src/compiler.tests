@@ -116,3 +116,15 @@ test "no lengths work in a cycle that's called too short" (seed: u32) {
   expect any_lengths_work(junction, [], shortest)
   expect not any_lengths_work(junction, [], shortest - 1)
 }
+
+test "the requirements that are blamed add up to the shortest cycle" (seed: u32) {
+  junction = random_junction(seed, most_stages: 7, most_movements: 8, longest: 15)
+  _ = compile(junction) catch too_short {
+    chain = too_short.chain
+    for at, link in chain { expect link.gap.to == chain[(at + 1) % chain.size].gap.from }
+    total = chain.sum(link => link.needs.sum(need => need.seconds(junction)))
+    laps = chain.count(link => link.gap.to <= link.gap.from)
+    expect total.ceil_div(laps) == too_short.shortest_cycle
+    return
+  }
+}

@@ -7,6 +7,7 @@ import system
 import ./compiler
 import ./description
 import ./report
+import ./shortfall
 
 // Compiles a junction's stages to a second-by-second table of lights.
 data Options {
@@ -36,7 +37,8 @@ fn main() -> u8 {
   }
 
   timing = compiler.compile(junction) catch too_short {
-    return complain(too_short_code, "{source}: the cycle needs {too_short.shortest_cycle} s")
+    io.print_error("stages: {source}: {shortfall.explain(junction, too_short)}")
+    return too_short_code
   }
 
   io.with_stdout(add => {

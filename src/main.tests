@@ -89,6 +89,28 @@ test "--csv has a row for each second" with scenarios {
   })
 }
 
+test "a cycle that's too short gets an explanation and no table" with scenarios {
+  explanation = """
+    stages: standard input: a cycle of 21 s is too short, and 22 s is the least that works
+
+    The longest chain of requirements that have to follow one another is:
+    Seconds  Line  Requirement             Then ends
+          3     2  warning of road
+          2     4  clearance road -> walk
+          4     3  minimum green of walk   stage cross
+          5     3  warning of walk
+          1     5  clearance walk -> road
+          7     2  minimum green of road   stage drive
+         22        in all, in one cycle
+
+    """
+
+  with_tool(() => {
+    expect run_command(each("", "--csv"), input: crossing.replace("cycle 30", "cycle 21"))
+      == CommandResult { exit_code: 1, stderr: explanation }
+  })
+}
+
 test "input that can't be used is refused, with its place" with scenarios {
   with_tool(() => {
     expect run_command("missing") == refusal("\"missing\": no such file or folder")
