@@ -89,6 +89,27 @@ test "--csv has a row for each second" with scenarios {
   })
 }
 
+test "movements that share no stage and have no clearance are pointed out" with scenarios {
+  with_cyclists = """
+    {crossing}
+    vehicle bike min-green 1 warning 0
+    vehicle tram min-green 1 warning 0
+    clearance tram <-> walk 0
+    stage ride: bike tram
+    """
+
+  with_tool(() => {
+    expect run_command("", input: with_cyclists).stdout.contains("""
+
+      Check that these don't conflict, since they share no stage and have no clearance
+      road with bike, tram
+      walk with bike
+
+      Second by second
+      """)
+  })
+}
+
 test "a cycle that's too short gets an explanation and no table" with scenarios {
   explanation = """
     stages: standard input: a cycle of 21 s is too short, and 22 s is the least that works

@@ -13,6 +13,7 @@ pub fn review(junction: Junction, timing: Timing, add: fn([u8]) fails io.Error) 
   add("Cycle of {junction.cycle} s: {needed} s needed, {timing.plan.spare.sum()} s spare\n")
   add("\n{stage_table(junction, timing)}")
   add("\n{interval_table(junction, timing.table)}")
+  add(assumed_compatible(junction))
   add("\nSecond by second: G is green, a is amber, f is flashing and . is red")
   for start in 0..junction.cycle by seconds_per_row {
     add("\n{chart(junction, timing.table, start, min(start + seconds_per_row, junction.cycle))}")
@@ -62,6 +63,27 @@ fn stage_and_lights(junction: Junction, interval: Interval) -> List<Text> {
   }
 
   cells
+}
+
+// Lists the pairs of movements that share no stage and have no clearance. One may turn green during
+// the other's warning, so a clearance that was left out by mistake would be dangerous.
+fn assumed_compatible(junction: Junction) -> Text {
+  conflicts = Set.of(junction.clearances.map(clearance => (clearance.from, clearance.to)))
+  var lines = ""
+  for index, movement in junction.movements {
+    var others = List<Text>()
+    for other in index + 1..junction.movements.size {
+      share_stage = junction.stages.any(stage => stage.allows(index) and stage.allows(other))
+      if not share_stage and not conflicts.has((index, other)) {
+        others.push(junction.movements[other].name)
+      }
+    }
+
+    if not others.is_empty() { lines.add("{movement.name} with {others.join(", ")}\n") }
+  }
+
+  if lines.is_empty() { return "" }
+  "\nCheck that these don't conflict, since they share no stage and have no clearance\n{lines}"
 }
 
 // Draws the seconds from `start` up to `end`, with a row for each movement and a letter for each
