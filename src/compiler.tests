@@ -105,6 +105,8 @@ test "the table is what a controller would show" (seed: u32, spare: u8) {
     drawn = random_junction(seed +% u32(variant), most_stages: 7, most_movements: 8, longest: 15)
     junction = Junction { ..drawn, cycle: shortest_cycle(drawn) + spare % 30 * (variant % 2) }
     timing = compile(junction)
+    expect timing.plan.needed.sum() == shortest_cycle(drawn)
+
     seconds = timing.table.flat_map(row => List.filled(row.end - row.start, row.lights))
     expect run_controller(junction, timing.plan.lengths()) == seconds
   }

@@ -13,7 +13,20 @@ pub fn Plan.lengths(self) -> List<Int> { added(@needed, @spare) }
 // Each requirement in the chain begins where the one before ends, and the last leads to the first.
 pub data TooShort { shortest_cycle: Int, chain: List<Requirement> }
 
+// Each share is less than a second from its exact fraction of the total, so a weight of 0 gets
+// nothing.
+pub spec fn is_fair(shares: [Int], weights: [Int]) -> Bool {
+  shares.size == weights.size and every at in 0..weights.size {
+    (shares[at] * weights.sum() - shares.sum() * weights[at]).abs() < weights.sum()
+  }
+}
+
 pub fn make(junction: Junction) -> Plan {
+  claim if succeeds { result.needed.sum() + result.spare.sum() == junction.cycle }
+  claim if succeeds {
+    is_fair(result.spare, junction.stages.map(stage => Int(stage.weight)))
+  }
+
   required = requirements.of(junction)
   gaps = required.map(requirement => requirement.gap)
   shortest = ring.shortest_cycle(junction.stages.size, gaps)
@@ -21,12 +34,11 @@ pub fn make(junction: Junction) -> Plan {
     fail TooShort { shortest_cycle: shortest.cycle, chain: shortest.chain.map(at => required[at]) }
   }
 
+  needed = needed_lengths(junction, gaps, shortest.cycle)
+
   // A longer stage only widens the gaps that span it, so spare seconds can go anywhere.
   weights: List<Int> = junction.stages.map(stage => Int(stage.weight))
-  Plan {
-    needed: needed_lengths(junction, gaps, shortest.cycle),
-    spare: divide(junction.cycle - shortest.cycle, weights),
-  }
+  Plan { needed, spare: divide(junction.cycle - needed.sum(), weights) }
 }
 
 // Returns lengths that add up to the shortest cycle. Each stage starts with what it needs by
@@ -91,6 +103,8 @@ fn has_room(junction: Junction, gaps: [Gap], cycle: Int, lengths: [Int]) -> Bool
 
 // Divides seconds by the largest remainder method. A tie goes to the earlier stage.
 fn divide(seconds: Int, weights: [Int]) -> List<Int> {
+  claim result.sum() == seconds and is_fair(result, weights)
+
   decimal.split_by_weights(seconds, weights) else panic("some stage has a weight")
 }
 
