@@ -44,6 +44,21 @@ pub spec fn never_green_together(junction: Junction, table: [Interval]) -> Bool 
   }
 }
 
+// A stage's movements are green throughout it, and throughout the change into it if the stage
+// before allows them too.
+pub spec fn shared_stay_green(junction: Junction, table: [Interval]) -> Bool {
+  every interval in table {
+    count = junction.stages.size
+    interval.stage < count and every movement in 0..junction.movements.size {
+      previous = junction.stages[if interval.stage == 0 { count - 1 } else { interval.stage - 1 }]
+      if junction.stages[interval.stage].allows(movement)
+          and (not interval.is_change or previous.allows(movement)) {
+        interval.shows(movement, :green)
+      }
+    }
+  }
+}
+
 // A movement shows this light in each of the `seconds` that begin at `start`.
 pub spec fn shows_for(
   junction: Junction,
@@ -155,6 +170,8 @@ fn holds(
 // The stages come once each, in order and for their minimum, and only their movements are green.
 // During a change, those that the two stages share stay green.
 pub fn check_stages(junction: Junction, table: [Interval]) -> Bool {
+  claim if result { shared_stay_green(junction, table) }
+
   if not table.all(interval => interval.stage < junction.stages.size) { return false }
 
   // The change into the first stage comes at the end of the table.
