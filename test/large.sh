@@ -1,0 +1,57 @@
+#!/bin/sh
+# Runs the built program, $PROGRAM, on a junction far larger than any real one, and checks the printed
+# table a second at a time. Then it tries the largest numbers.
+set -eu
+
+# There are 60 stages. Movement m runs in stages m and m + 1, and conflicts with all but its neighbors.
+awk 'BEGIN {
+  n = 60
+  print "cycle 3600"
+  for (m = 0; m < n; m++) print "vehicle m" m, "min-green", 20 + m % 17, "warning", 3 + m % 3
+  for (a = 0; a < n; a++) for (b = 0; b < n; b++) {
+    apart = (a - b + n) % n
+    if (apart > 1 && apart < n - 1) print "clearance m" a, "-> m" b, (7 * a + 13 * b) % 40
+  }
+  for (s = 0; s < n; s++) print "stage s" s, "weight", s % 3 ":", "m" s, "m" (s + n - 1) % n
+}' > large
+"$PROGRAM" --csv large > table
+[ "$(wc -l < table)" -eq 3601 ]
+
+# The table is read twice over, so that the clearances across the end of the cycle are checked too.
+{ tail -n +2 table; tail -n +2 table; } | awk -F, '
+  BEGIN {
+    while ((getline line < "large") > 0) {
+      split(line, word, " ")
+      if (word[1] == "clearance") clearance[substr(word[2], 2) + 3, substr(word[4], 2) + 3] = word[5]
+    }
+  }
+  {
+    for (m = 3; m <= NF; m++) if ($m != "red") last_lit[m] = NR
+    for (to = 3; to <= NF; to++) if ($to == "GREEN") for (from in last_lit) {
+      if (!((from, to) in clearance)) continue
+      checked++
+      if (NR - last_lit[from] <= clearance[from, to] + 0) {
+        print "clearance m" from - 3, "-> m" to - 3, "is broken at second", $1
+        exit 1
+      }
+    }
+  }
+  END { if (!checked) exit 1 }'
+
+cat > longest <<END
+cycle 999999999
+vehicle a min-green 999999999 warning 999999999
+vehicle b min-green 999999999 warning 999999999
+clearance a <-> b 999999999
+stage one weight 999999999: a
+stage two weight 999999999: b
+END
+code=0
+"$PROGRAM" longest 2> err || code=$?
+[ "$code" -eq 1 ]
+grep -qF '5999999994 s is the least that works' err
+
+# The longest cycle's table begins at once, since it isn't held in memory.
+sed 's/ min-green.*/ min-green 5 warning 3/; s/b 999999999/b 2/' longest > long
+"$PROGRAM" long | head -n 20 > out
+grep -qF 'Cycle of 999999999 s: 20 s needed, 999999979 s spare' out
