@@ -16,3 +16,21 @@
 5. Every green lasts its minimum, and is followed by its whole warning and then by red.
 6. Spare seconds are divided by my weights, to within a second.
 7. I'm told that the cycle is too short only when it is, and the requirements shown are the reason.
+
+## Other rules
+- Second 0 is the first in which all of the first stage's movements are green.
+- A movement shows red for at least a second between its warning and its own next green.
+- A warning may run on into the next stage, if it conflicts with nothing there.
+- A movement that every stage allows is green all the time, whatever its minimum.
+- A shared movement's minimum green covers its whole unbroken green, and not each stage. A movement
+  that's green twice in a cycle gets its minimum both times.
+- Seconds that a minimum or a clearance needs across several stages count as needed, and are divided
+  by weight among the stages that can take them. A stage of weight 0 takes them only if no other can.
+- An odd spare second goes to the largest remainder, and in a tie to the earlier stage.
+- When the cycle is too short, only the longest chain of requirements is shown, on standard error.
+  Shortening it may bring another to light. A chain can span several cycles, if greens overlap.
+- A description is refused, at its first mistake, if a stage is empty or allows conflicting movements,
+  a clearance is given in only one direction, a movement is in no stage, anything is given twice, or
+  every weight is 0.
+- Numbers go up to 999,999,999, so that sums can't overflow. A cycle and a minimum green are at least 1.
+- A name begins with a letter or a digit, in any script, and may also hold `_`, `-` and `.`. Case matters.
