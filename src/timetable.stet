@@ -17,6 +17,8 @@ pub fn Interval.shows(self, movement: Int, light: Light) -> Bool { @lights.get(m
 
 // Second 0 is the first in which all of the first stage's movements are green.
 pub fn lay_out(junction: Junction, lengths: [Int]) -> List<Interval> {
+  require lengths.size == junction.stages.size, lengths.sum() == junction.cycle
+
   layout = Layout.new(junction, lengths)
   origin = layout.stages[0].all_green
 
