@@ -1,8 +1,7 @@
 // Compares the compiler with a model: a controller that steps through the stages a second at a
 // time, and a search that tries every length for every stage. The model calls none of the
 // compiler's code.
-import random
-import ./description
+import ./samples
 import ./timetable { Light }
 
 // Returns the lights in each second, from when the first stage is all green. Returns none if stages
@@ -70,31 +69,6 @@ fn any_lengths_work(junction: Junction, chosen: [Int], remaining: Int) -> Bool {
   false
 }
 
-// Describes a junction that's valid apart from its cycle, with times below `longest`.
-fn random_junction(seed: u32, most_stages: Int, most_movements: Int, longest: Int) -> Junction {
-  var rng = random.new(seed), text = "cycle 1\n"
-  movement_count = 1 + rng.below(most_movements)
-  var stages = List.filled_by(1 + rng.below(most_stages), _ => Set.of([rng.below(movement_count)]))
-  for m in 0..movement_count {
-    text.add("vehicle m{m} min-green {1 + rng.below(longest)} warning {rng.below(longest)}\n")
-    for _ in 0..=rng.below(2) { stages[rng.below(stages.size)].add(m) }
-    for other in 0..m {
-      if stages.any(stage => stage.has(m) and stage.has(other)) or rng.below(3) == 0 { continue }
-      text.add("clearance m{m} -> m{other} {rng.below(longest)}\n")
-      text.add("clearance m{other} -> m{m} {rng.below(longest)}\n")
-    }
-  }
-
-  weighted = rng.below(stages.size)
-  for index, stage in stages {
-    weight = rng.below(3) + if index == weighted { 1 } else { 0 }
-    names = stage.map(m => "m{m}").join(" ")
-    text.add("stage s{index} weight {weight} min-green {1 + rng.below(2)}: {names}\n")
-  }
-
-  description.read(text)
-}
-
 fn shortest_cycle(junction: Junction) -> Int {
   _ = compile(junction) catch too_short { return too_short.shortest_cycle }
   junction.cycle
@@ -102,7 +76,8 @@ fn shortest_cycle(junction: Junction) -> Int {
 
 test "the table is what a controller would show" (seed: u32, spare: u8) {
   for variant in 0..10 {
-    drawn = random_junction(seed +% u32(variant), most_stages: 7, most_movements: 8, longest: 15)
+    drawn =
+      samples.draw(seed +% u32(variant), most_stages: 7, most_movements: 8, longest: 15).junction
     junction = Junction { ..drawn, cycle: shortest_cycle(drawn) + spare % 30 * (variant % 2) }
     timing = compile(junction)
     expect timing.plan.needed.sum() == shortest_cycle(drawn)
@@ -113,14 +88,14 @@ test "the table is what a controller would show" (seed: u32, spare: u8) {
 }
 
 test "no lengths work in a cycle that's called too short" (seed: u32) {
-  junction = random_junction(seed, most_stages: 4, most_movements: 5, longest: 5)
+  junction = samples.draw(seed, most_stages: 4, most_movements: 5, longest: 5).junction
   shortest = shortest_cycle(junction)
   expect any_lengths_work(junction, [], shortest)
   expect not any_lengths_work(junction, [], shortest - 1)
 }
 
 test "the requirements that are blamed add up to the shortest cycle" (seed: u32) {
-  junction = random_junction(seed, most_stages: 7, most_movements: 8, longest: 15)
+  junction = samples.draw(seed, most_stages: 7, most_movements: 8, longest: 15).junction
   _ = compile(junction) catch too_short {
     chain = too_short.chain
     for at, link in chain { expect link.gap.to == chain[(at + 1) % chain.size].gap.from }

@@ -1,3 +1,5 @@
+import ./samples
+
 const two_roads = """
   cycle 60
   vehicle a min-green 10 warning 3
@@ -43,6 +45,13 @@ test "reads every kind of statement" {
       Stage { name: "walk", movements: Set.of([1]), min_green: 8, weight: 1, line: 9 },
     ],
   }
+}
+
+// The table is checked against what was read, so nothing else would notice a misread clearance.
+test "reads back every number and line of a random junction" (seed: u32) {
+  longest = each(15, 300, max_number)
+  sample = samples.draw(seed, most_stages: 12, most_movements: 14, longest: longest)
+  expect read(sample.text) == sample.junction
 }
 
 test "a two-way clearance is one in each direction" {

@@ -31,6 +31,27 @@ test "the largest numbers don't overflow" {
   expect make(two_roads(999_999_999, 999_999_999, 999_999_999)).spare == [499_999_986, 499_999_986]
 }
 
+// The road needs 5 seconds to clear and 10 of green, whatever the minimum of its stage.
+fn needed_for_stage_minimum(min_green: Int) -> List<Int> {
+  junction = description.read("""
+    cycle 999999999
+    vehicle road min-green 10 warning 3
+    pedestrian walk min-green 7 warning 4
+    clearance road <-> walk 1
+    stage cross: walk
+    stage drive min-green {min_green}: road
+    """)
+
+  make(junction).needed
+}
+
+test needed_for_stage_minimum {
+  10          => [11, 15]
+  11          => [11, 16]
+  45          => [11, 50]
+  900_000_000 => [11, 900_000_005]
+}
+
 // The first two stages need 2 seconds by themselves, and 42 together.
 fn needed_for_shared_green(first_weight: Int, second_weight: Int) -> List<Int> {
   junction = description.read("""
