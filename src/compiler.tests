@@ -1,7 +1,7 @@
 // Compares the compiler with a model: a controller that steps through the stages a second at a
 // time, and a search that tries every length for every stage. The model calls none of the
 // compiler's code.
-import ./samples
+import ./samples { shortest_cycle }
 import ./timetable { Light }
 
 // Returns the lights in each second, from when the first stage is all green. Returns none if stages
@@ -69,16 +69,11 @@ fn any_lengths_work(junction: Junction, chosen: [Int], remaining: Int) -> Bool {
   false
 }
 
-fn shortest_cycle(junction: Junction) -> Int {
-  _ = compile(junction) catch too_short { return too_short.shortest_cycle }
-  junction.cycle
-}
-
 test "the table is what a controller would show" (seed: u32, spare: u8) {
   for variant in 0..10 {
     drawn =
       samples.draw(seed +% u32(variant), most_stages: 7, most_movements: 8, longest: 15).junction
-    junction = Junction { ..drawn, cycle: shortest_cycle(drawn) + spare % 30 * (variant % 2) }
+    junction = samples.with_spare(drawn, spare % 30 * (variant % 2))
     timing = compile(junction)
     expect timing.plan.needed.sum() == shortest_cycle(drawn)
 

@@ -1,6 +1,7 @@
 // Draws random junctions for the other modules' tests.
 import random
 import ./junction { Clearance, Junction, Kind, Movement, Stage }
+import ./plan
 
 // A description, and the junction that it's meant to describe. The two are written side by side,
 // without the reader's help.
@@ -79,4 +80,17 @@ fn Writer.stage(edit self, index: Int, movements: Set<Int>, least_weight: Int) -
   names = movements.map(m => "m{m}").join(" ")
   line = @write("stage s{index} weight {weight} min-green {min_green}: {names}")
   Stage { name: "s{index}", movements, min_green, weight, line }
+}
+
+// Returns the junction with a cycle that has this many seconds to spare.
+pub fn with_spare(junction: Junction, spare: Int) -> Junction {
+  Junction { ..junction, cycle: shortest_cycle(junction) + spare }
+}
+
+pub fn shortest_cycle(junction: Junction) -> Int {
+  _ = plan.make(Junction { ..junction, cycle: 1 }) catch too_short {
+    return too_short.shortest_cycle
+  }
+
+  1
 }

@@ -38,6 +38,15 @@ awk 'BEGIN {
   }
   END { if (!checked) exit 1 }'
 
+# The chart's 60 blocks, put end to end, show the same lights as that table.
+"$PROGRAM" large | awk '
+  /^Second by second/ { in_chart = 1 }
+  in_chart && /^m/ { row[substr($1, 2)] = row[substr($1, 2)] $2 }
+  END { for (m = 0; m < 60; m++) print row[m] }' > charted
+tail -n +2 table | awk -F, '
+  { for (m = 3; m <= NF; m++) row[m - 3] = row[m - 3] ($m == "red" ? "." : substr($m, 1, 1)) }
+  END { for (m = 0; m < 60; m++) print row[m] }' | cmp - charted
+
 cat > longest <<END
 cycle 999999999
 vehicle a min-green 999999999 warning 999999999
