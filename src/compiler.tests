@@ -89,6 +89,21 @@ test "no lengths work in a cycle that's called too short" (seed: u32) {
   expect not any_lengths_work(junction, [], shortest - 1)
 }
 
+test "a stage of weight 0 has no second that a stage with a weight could take" (seed: u32) {
+  drawn = samples.draw(seed, most_stages: 7, most_movements: 8, longest: 15).junction
+  junction = samples.with_spare(drawn, 0)
+  lengths = compile(junction).plan.lengths()
+  for from, giver in junction.stages {
+    for to, taker in junction.stages {
+      if giver.weight > 0 or taker.weight == 0 { continue }
+      var moved = copy lengths
+      moved[from] -= 1
+      moved[to] += 1
+      expect run_controller(junction, moved) is none
+    }
+  }
+}
+
 test "the requirements that are blamed add up to the shortest cycle" (seed: u32) {
   junction = samples.draw(seed, most_stages: 7, most_movements: 8, longest: 15).junction
   _ = compile(junction) catch too_short {

@@ -72,3 +72,63 @@ test needed_for_shared_green {
   0, 1 => [1, 41, 10]
   0, 0 => [21, 21, 10]
 }
+
+type SmallWeight = Int where 0 <= it <= 9
+type SixStages = Int where 0 <= it < 6
+
+// Each stage needs a second by itself, and `main` needs `extra` more across the `shared` stages.
+fn needed_for_extra(weights: [Int], shared: [Int], extra: Int) -> List<Int> {
+  var text = "cycle 999\nvehicle main min-green {shared.size + extra} warning 0\n"
+  for stage, weight in weights {
+    text.add("vehicle own{stage} min-green 1 warning 0\n")
+    main = if shared.has(stage) { "main" } else { "" }
+    text.add("stage s{stage} weight {weight}: own{stage} {main}\n")
+  }
+
+  make(description.read(text)).needed
+}
+
+test "a shared green follows its own stages' weights, wherever in the cycle they are" (
+  drawn: [SmallWeight; 6],
+  weighted: SixStages,
+  extra: u8,
+) {
+  weights = List.filled_by(6, stage => drawn[stage] + if stage == weighted { 1 } else { 0 })
+  for first in 0..6 {
+    for count in 2..6 {
+      shared = List.filled_by(count, offset => (first + offset) % 6)
+      needed = needed_for_extra(weights, shared, extra)
+      expect needed.sum() == 6 + Int(extra)
+
+      // Stages of weight 0 share alike, if they're all that there is.
+      are_all_zero = shared.all(stage => weights[stage] == 0)
+      asked = List.filled_by(6, stage => {
+        if not shared.has(stage) { 0 } else if are_all_zero { 1 } else { weights[stage] }
+      })
+
+      for stage, length in needed {
+        expect ((length - 1) * asked.sum() - extra * asked[stage]).abs() < asked.sum()
+      }
+    }
+  }
+}
+
+test "a shared green and a long clearance each follow their own stages' weights" {
+  junction = description.read("""
+    cycle 200
+    vehicle main min-green 10 warning 0
+    pedestrian walk min-green 1 warning 0
+    vehicle filler min-green 1 warning 0
+    vehicle side min-green 1 warning 0
+    clearance walk -> side 62
+    clearance side -> walk 0
+    stage one weight 1: main
+    stage two weight 3: main
+    stage three weight 7: walk
+    stage four weight 4: filler
+    stage five weight 2: filler
+    stage six weight 0: side
+    """)
+
+  expect make(junction).needed == [3, 7, 1, 41, 21, 1]
+}
