@@ -1,5 +1,6 @@
 import ./description
 import ./plan
+import ./samples
 
 fn explanation(text: Str) -> Text {
   junction = description.read(text)
@@ -73,4 +74,63 @@ test "overlapping greens can chain through two cycles" {
            20     4  minimum green of c   stage one
            61        in all, in 2 cycles
       """
+}
+
+// Whether a line of a description asks for these seconds, for the reason that's given.
+fn asks_for(line: Str, reason: [Str], seconds: Int) -> Bool {
+  words = line.split(':').first()?.words().list() else return false
+  is_stage = words.first() == "stage"
+  match reason {
+    ["warning", "of", name] => words[1] == name and words[4..] == ["warning", "{seconds}"]
+    ["red", "before", name, "is", "green", "again"] => words[1] == name and seconds == 1
+    ["minimum", "green", "of", name] => words[1..4] == [name, "min-green", "{seconds}"]
+    ["minimum", "green", "of", "stage", name] =>
+      is_stage and words[1] == name and words[4..] == ["min-green", "{seconds}"]
+    ["clearance", from, "->", to] => words == ["clearance", from, "->", to, "{seconds}"]
+      or words == ["clearance", from, "<->", to, "{seconds}"]
+      or words == ["clearance", to, "<->", from, "{seconds}"]
+    else => false
+  }
+}
+
+fn number(word: Str) -> Int { word.to_int() else panic("the column holds numbers") }
+
+// This looks only at the two texts, as an engineer would.
+test "each row quotes its line of the description, and the rows add up" (seed: u32) {
+  sample = samples.draw(seed, most_stages: 9, most_movements: 12, longest: each(4, 15, 300))
+  shortest = samples.shortest_cycle(sample.junction)
+  if shortest == 1 { return }
+
+  cycle = each(1, shortest - 1)
+  text = sample.text.replace("cycle 1", "cycle {cycle}")
+  printed = explanation(text)
+  lines = printed.lines()
+  expect lines[0] == "a cycle of {cycle} s is too short, and {shortest} s is the least that works"
+
+  ends_column = lines[3].find_bytes("Then ends") else panic("the table has a heading")
+  var total = 0, ended = List<Int>()
+  for row in lines[4..lines.size - 1] {
+    words = row.first_bytes(ends_column).words().list()
+    expect asks_for(text.lines()[number(words[1]) - 1], words[2..], number(words[0]))
+    total += number(words[0])
+
+    // Each link of the chain finishes with a green, and its stage ends when that does.
+    expect (row.size > ends_column) == (words[2] == "minimum")
+    if row.size > ends_column {
+      stage = number(row[ends_column..].trim_prefix("stage s"))
+      green = words[words.size - 1]
+      expect green == "s{stage}"
+        or sample.junction.stages[stage].allows(number(green.trim_prefix("m")))
+      ended.push(stage)
+    }
+  }
+
+  var laps = 0
+  for at, stage in ended {
+    if ended[(at + 1) % ended.size] <= stage { laps += 1 }
+  }
+
+  cycles = if laps == 1 { "one cycle" } else { "{laps} cycles" }
+  expect lines[lines.size - 1].words().list().join(" ") == "{total} in all, in {cycles}"
+  expect total.ceil_div(laps) == shortest
 }
