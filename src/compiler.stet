@@ -16,6 +16,7 @@ pub fn compile(junction: Junction) -> Timing {
   }
 
   claim if succeeds { safety.greens_are_complete(junction, result.table) }
+  claim if succeeds { safety.warnings_follow_greens(junction, result.table) }
   claim if succeeds { safety.shared_stay_green(junction, result.table) }
   claim if succeeds { safety.check_stages(junction, result.table) }
 

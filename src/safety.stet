@@ -93,6 +93,22 @@ pub spec fn greens_are_complete(junction: Junction, table: [Interval]) -> Bool {
   }
 }
 
+// A light that's neither green nor red is a warning, and its green ended no more than the
+// movement's warning time before.
+pub spec fn warnings_follow_greens(junction: Junction, table: [Interval]) -> Bool {
+  every index, movement in junction.movements {
+    every interval in table {
+      if not interval.shows(index, :green) and not interval.shows(index, :red) {
+        interval.shows(index, :warning) and any green in table {
+          green.shows(index, :green) and every second in interval.start..interval.end {
+            elapsed(junction, green.end - 1, second) <= movement.warning
+          }
+        }
+      }
+    }
+  }
+}
+
 pub fn check_cycle(junction: Junction, table: [Interval]) -> Bool {
   claim if result { fills_cycle(junction, table) }
   claim if result {
@@ -128,22 +144,41 @@ pub fn check_clearances(junction: Junction, table: [Interval]) -> Bool {
 pub fn check_greens(junction: Junction, table: [Interval]) -> Bool {
   proved require fills_cycle(junction, table)
   claim if result { greens_are_complete(junction, table) }
+  claim if result { warnings_follow_greens(junction, table) }
 
   for index, movement in junction.movements {
     for at, before in table {
       after = table[if at + 1 < table.size { at + 1 } else { 0 }]
       is_right = match (before.shows(index, :green), after.shows(index, :green)) {
-        (true, true) => true
         (false, true) => holds(junction, table, index, :green, after.start, movement.min_green)
         (true, false) => {
           red_at = (after.start + movement.warning) % junction.cycle
           holds(junction, table, index, :warning, after.start, movement.warning)
             and holds(junction, table, index, :red, red_at, 1)
         }
-        (false, false) => before.shows(index, :warning) or after.shows(index, :red)
+        else => true
       }
 
       if not is_right { return false }
+    }
+  }
+
+  check_warnings(junction, table)
+}
+
+fn check_warnings(junction: Junction, table: [Interval]) -> Bool {
+  proved require fills_cycle(junction, table)
+  claim if result { warnings_follow_greens(junction, table) }
+
+  for index, movement in junction.movements {
+    for interval in table {
+      if interval.shows(index, :green) or interval.shows(index, :red) { continue }
+      follows_green = table.any(green => {
+        lap = if green.end <= interval.start { 0 } else { junction.cycle }
+        green.shows(index, :green) and interval.end + lap - green.end <= movement.warning
+      })
+
+      if not (interval.shows(index, :warning) and follows_green) { return false }
     }
   }
 

@@ -72,6 +72,8 @@ test is_complete {
   ".....GGGwww." => false  // a long warning
   "GGwwGGww...." => false  // no red
   ".w...GGGww.." => false  // a warning without a green
+  "w....GGGww.." => false  // the same, at the start of the cycle
+  "wwwwwwwwwwww" => false  // a warning that never ends
 }
 
 fn follows_stages(stages: Str, a: Str, c: Str) -> Bool {
