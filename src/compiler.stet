@@ -18,7 +18,7 @@ pub fn compile(junction: Junction) -> Timing {
   claim if succeeds { safety.greens_are_complete(junction, result.table) }
   claim if succeeds { safety.warnings_follow_greens(junction, result.table) }
   claim if succeeds { safety.shared_stay_green(junction, result.table) }
-  claim if succeeds { safety.check_stages(junction, result.table) }
+  claim if succeeds { safety.stages_run_in_order(junction, result.table) }
 
   chosen = plan.make(junction)
   table = timetable.lay_out(junction, chosen.lengths())

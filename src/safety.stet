@@ -59,6 +59,78 @@ pub spec fn shared_stay_green(junction: Junction, table: [Interval]) -> Bool {
   }
 }
 
+// The seconds from `start` up to `end`, in which all of a stage's movements are green. The change
+// into the next stage comes after them.
+pub data Span { start: Int, end: Int }
+
+// The second at which the change that follows a stage is over.
+pub spec fn next_start(junction: Junction, spans: [Span], stage: Int) -> Int {
+  if stage + 1 < spans.size { spans[stage + 1].start } else { junction.cycle }
+}
+
+// Each stage has one span, which lasts its minimum, and they come in order from second 0.
+pub spec fn spans_are_in_order(junction: Junction, spans: [Span]) -> Bool {
+  spans.size == junction.stages.size
+    and spans[0].start == 0
+    and (every index, span in spans {
+      span.start + junction.stages[index].min_green <= span.end <= junction.cycle
+    })
+    and (every later in 0..spans.size {
+      every earlier in 0..later { spans[earlier].end <= spans[later].start }
+    })
+}
+
+// In a stage's span, exactly its movements are green. In the change that follows, those that the
+// next stage allows too stay green, and none is green that the next stage doesn't allow. This goes
+// by the clock, and doesn't read the intervals' labels.
+pub spec fn lights_follow_spans(junction: Junction, table: [Interval], spans: [Span]) -> Bool {
+  spans.size == junction.stages.size and every index, span in spans {
+    stage = junction.stages[index]
+    next = junction.stages[if index + 1 < spans.size { index + 1 } else { 0 }]
+    every interval in table {
+      every second in interval.start..interval.end {
+        every movement in 0..junction.movements.size {
+          is_green = interval.shows(movement, :green)
+          if span.start <= second < span.end {
+            is_green == stage.allows(movement)
+          } else if span.end <= second < next_start(junction, spans, index) {
+            if is_green {
+              next.allows(movement)
+            } else {
+              not (stage.allows(movement) and next.allows(movement))
+            }
+          } else {
+            true
+          }
+        }
+      }
+    }
+  }
+}
+
+// An interval is within the span of the stage that it names, or the change that leads into it.
+pub spec fn labels_follow_spans(junction: Junction, table: [Interval], spans: [Span]) -> Bool {
+  every interval in table {
+    interval.stage < spans.size
+      and if interval.is_change {
+        previous = if interval.stage == 0 { spans.size - 1 } else { interval.stage - 1 }
+        spans[previous].end <= interval.start
+          and interval.end <= next_start(junction, spans, previous)
+      } else {
+        spans[interval.stage].start <= interval.start and interval.end <= spans[interval.stage].end
+      }
+  }
+}
+
+// The lights run through the stages once each, in order, and the labels say truly which is running.
+pub spec fn stages_run_in_order(junction: Junction, table: [Interval]) -> Bool {
+  any spans: List<Span> {
+    spans_are_in_order(junction, spans)
+      and lights_follow_spans(junction, table, spans)
+      and labels_follow_spans(junction, table, spans)
+  }
+}
+
 // A movement shows this light in each of the `seconds` that begin at `start`.
 pub spec fn shows_for(
   junction: Junction,
@@ -202,21 +274,70 @@ fn holds(
   )
 }
 
-// The stages come once each, in order and for their minimum, and only their movements are green.
-// During a change, those that the two stages share stay green.
 pub fn check_stages(junction: Junction, table: [Interval]) -> Bool {
   claim if result { shared_stay_green(junction, table) }
+  claim if result { stages_run_in_order(junction, table) }
 
   if not table.all(interval => interval.stage < junction.stages.size) { return false }
 
-  // The change into the first stage comes at the end of the table.
-  order = table.map(it => (it.stage == 0 and it.is_change, it.stage, not it.is_change))
-  if not order.is_sorted() { return false }
+  spans = find_spans(junction, table)
+  check_spans(junction, spans)
+    and check_labels(junction, table, spans)
+    and check_lights(junction, table, spans)
+}
 
-  for index, stage in junction.stages {
-    own = table.filter(interval => interval.stage == index and not interval.is_change)
-    if own.sum(interval => interval.end - interval.start) < stage.min_green { return false }
+// Reads the spans from the labels. They aren't trusted until they've been checked.
+fn find_spans(junction: Junction, table: [Interval]) -> List<Span> {
+  var spans = List.filled(junction.stages.size, Span { start: junction.cycle, end: 0 })
+  for interval in table {
+    if interval.is_change { continue }
+    edit span = spans[interval.stage]
+    span = Span { start: min(span.start, interval.start), end: max(span.end, interval.end) }
   }
+
+  spans
+}
+
+fn check_spans(junction: Junction, spans: [Span]) -> Bool {
+  claim if result { spans_are_in_order(junction, spans) }
+
+  if spans.size != junction.stages.size or spans[0].start != 0 { return false }
+
+  var reached = 0
+  for index, span in spans {
+    invariant every earlier in 0..index { spans[earlier].end <= reached }
+
+    if span.start < reached or span.end > junction.cycle { return false }
+    if span.end - span.start < junction.stages[index].min_green { return false }
+    reached = span.end
+  }
+
+  true
+}
+
+fn check_labels(junction: Junction, table: [Interval], spans: [Span]) -> Bool {
+  proved require spans.size == junction.stages.size
+  claim if result { labels_follow_spans(junction, table, spans) }
+
+  table.all(interval => {
+    span = spans[interval.stage]
+    (start, end) = if not interval.is_change {
+      (span.start, span.end)
+    } else if interval.stage == 0 {
+      (spans[spans.size - 1].end, Int(junction.cycle))  // This change ends the table.
+    } else {
+      (spans[interval.stage - 1].end, span.start)
+    }
+
+    start <= interval.start and interval.end <= end
+  })
+}
+
+// Only a stage's movements are green. During a change, those that the two stages share stay green.
+fn check_lights(junction: Junction, table: [Interval], spans: [Span]) -> Bool {
+  proved require spans_are_in_order(junction, spans), labels_follow_spans(junction, table, spans)
+  claim if result { shared_stay_green(junction, table) }
+  claim if result { lights_follow_spans(junction, table, spans) }
 
   for interval in table {
     stage = junction.stages[interval.stage]

@@ -89,4 +89,30 @@ test follows_stages {
   "000bb111aaaa", ".GGw........", "GGGGGGGGGGGG" => false  // a misses part of its stage
   "000bbbb1aaaa", "GGGw........", "GGGGGGGGGGGG" => false  // a short stage
   "000bb111aa00", "GGGw......GG", "GGGGGGGGGGGG" => false  // a stage out of order
+  "aaa000bb111a", "...GGGw.....", "GGGGGGGGGGGG" => false  // the first stage isn't at second 0
+  "000aa111aaaa", "GGGw........", "GGGGGGGGGGGG" => false  // a change into the wrong stage
+  "000bb1b1aaaa", "GGGw........", "GGGGGGGGGGGG" => false  // a change within a stage
+  "000bbbbbaaaa", "GGGw........", "GGGGGGGGGGGG" => false  // a stage that's skipped
+  "000bb222aaaa", "GGGw........", "GGGGGGGGGGGG" => false  // a stage that doesn't exist
+}
+
+fn follows_three_stages(stages: Str, a: Str, b: Str, c: Str) -> Bool {
+  junction = description.read("""
+    cycle 6
+    vehicle a min-green 1 warning 0
+    vehicle b min-green 1 warning 0
+    vehicle c min-green 1 warning 0
+    stage one: a
+    stage two: b
+    stage three: c
+    """)
+
+  check_stages(junction, table_of(stages, a, b, c))
+}
+
+test follows_three_stages {
+  "001122", "GG....", "..GG..", "....GG" => true
+  "002211", "GG....", "....GG", "..GG.." => false  // the wrong order
+  "001122", "GG....", "....GG", "..GG.." => false  // the same, with labels that hide it
+  "012012", "G..G..", ".G..G.", "..G..G" => false  // twice around
 }
