@@ -20,11 +20,22 @@ pub fn compile(junction: Junction) -> Timing {
   claim if succeeds { safety.shared_stay_green(junction, result.table) }
   claim if succeeds { safety.stages_run_in_order(junction, result.table) }
 
+  // Each stage of the table has its needed seconds, and its fair share of the spare ones.
+  claim if succeeds {
+    result.plan.needed.size == junction.stages.size
+      and plan.is_fair(result.plan.spare, junction.stages.map(stage => Int(stage.weight)))
+      and every stage, needed in result.plan.needed {
+        safety.length_of(result.table, stage) == needed + result.plan.spare[stage]
+      }
+  }
+
   chosen = plan.make(junction)
-  table = timetable.lay_out(junction, chosen.lengths())
+  lengths = chosen.lengths()
+  table = timetable.lay_out(junction, lengths)
   if not safety.check_cycle(junction, table) { panic("the intervals don't fill the cycle") }
   if not safety.check_clearances(junction, table) { panic("the table breaks a clearance") }
   if not safety.check_greens(junction, table) { panic("the table breaks a green or a warning") }
   if not safety.check_stages(junction, table) { panic("the table doesn't follow the stages") }
+  if not safety.check_lengths(table, lengths) { panic("the table doesn't follow the plan") }
   Timing { plan: chosen, table }
 }

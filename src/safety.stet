@@ -131,6 +131,11 @@ pub spec fn stages_run_in_order(junction: Junction, table: [Interval]) -> Bool {
   }
 }
 
+// The seconds that a table gives to a stage, with the change that leads into it.
+pub spec fn length_of(table: [Interval], stage: Int) -> Int {
+  table.sum(interval => if interval.stage == stage { interval.end - interval.start } else { 0 })
+}
+
 // A movement shows this light in each of the `seconds` that begin at `start`.
 pub spec fn shows_for(
   junction: Junction,
@@ -350,6 +355,22 @@ fn check_lights(junction: Junction, table: [Interval], spans: [Span]) -> Bool {
   }
 
   true
+}
+
+pub fn check_lengths(table: [Interval], lengths: [Int]) -> Bool {
+  claim if result {
+    every stage, length in lengths { length_of(table, stage) == length }
+  }
+
+  var found = List.filled(lengths.size, 0)
+  for index, interval in table {
+    invariant found.size == lengths.size
+    invariant every stage in 0..found.size { found[stage] == length_of(table[..index], stage) }
+
+    found[interval.stage] += interval.end - interval.start
+  }
+
+  found == lengths
 }
 
 // Whether any of an interval is within the `seconds` that begin at `start`, which may run on into

@@ -43,6 +43,11 @@ test "the intervals have to fill the cycle" {
   expect not check_cycle(junction, table[..5] + table[4..])
 }
 
+test "a stage's length includes the change that leads into it" {
+  expect check_lengths(good_table(), [7, 5])
+  expect not check_lengths(good_table(), each([6, 6], [5, 7], [3, 3], [7, 6]))
+}
+
 fn are_cleared(a: Str, b: Str) -> Bool {
   junction = description.read(crossing)
   table = table_of("000bb111aaaa", a, b, "GGGGGGGGGGGG")
