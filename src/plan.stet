@@ -1,6 +1,7 @@
 // Decides how long each stage lasts. A stage's length runs from the end of the stage before it, so
 // it includes the change of lights that leads into it.
 import decimal
+import ./blame
 import ./junction { Junction }
 import ./requirements { Requirement }
 import ./ring { Gap }
@@ -27,12 +28,16 @@ pub fn make(junction: Junction) -> Plan {
     is_fair(result.spare, junction.stages.map(stage => Int(stage.weight)))
   }
 
+  claim if fails TooShort { shortest_cycle, chain } {
+    junction.cycle < shortest_cycle and blame.needs_at_least(junction, chain, shortest_cycle)
+  }
+
   required = requirements.of(junction)
   gaps = required.map(requirement => requirement.gap)
   shortest = ring.shortest_cycle(junction.stages.size, gaps)
-  if shortest.cycle > junction.cycle {
-    fail TooShort { shortest_cycle: shortest.cycle, chain: shortest.chain.map(at => required[at]) }
-  }
+  chain = shortest.chain.map(at => required[at])
+  if not blame.check_chain(junction, chain, shortest.cycle) { panic("a shorter cycle may work") }
+  if shortest.cycle > junction.cycle { fail TooShort { shortest_cycle: shortest.cycle, chain } }
 
   needed = needed_lengths(junction, gaps, shortest.cycle)
 
