@@ -1,6 +1,19 @@
 // Checks that a chain of requirements rules out a cycle, without asking how the chain was found.
-import ./junction { Junction }
+part proofs/blame
+
+import ./junction { Junction, max_number }
 import ./requirements { Need, Requirement }
+import ./safety { Span }
+import ./timetable { Interval, Light }
+
+// However it's made, no table with a cycle that's shorter than `least` keeps the rules.
+pub spec fn no_table_below(junction: Junction, least: Int) -> Bool {
+  every cycle in 1..min(least, max_number + 1) {
+    every table: List<Interval> {
+      not safety.keeps_rules(Junction { ..junction, cycle }, table)
+    }
+  }
+}
 
 // The seconds that the description gives for a need.
 pub spec fn asked_seconds(junction: Junction, need: Need) -> Int {
@@ -72,6 +85,9 @@ pub spec fn needs_at_least(junction: Junction, chain: [Requirement], least: Int)
 
 pub fn check_chain(junction: Junction, chain: [Requirement], least: Int) -> Bool {
   claim if result { needs_at_least(junction, chain, least) }
+  claim if result { no_table_below(junction, least) } by {
+    chain_rules_out_shorter(junction, chain, least)
+  }
 
   last = chain.last() else return false
   for at, link in chain {

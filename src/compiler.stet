@@ -1,12 +1,13 @@
 // Lowers a junction's stages to a table of lights, and checks the table before anyone sees it.
+import ./blame
 import ./junction { Junction }
-import ./plan { Plan }
+import ./plan { Plan, TooShort }
 import ./safety
 import ./timetable { Interval }
 
 pub data Timing { plan: Plan, table: List<Interval> }
 
-// Fails with plan.TooShort if the requirements don't fit in the cycle.
+// Fails with TooShort if the requirements don't fit in the cycle.
 pub fn compile(junction: Junction) -> Timing {
   claim if succeeds { safety.never_green_together(junction, result.table) }
   claim if succeeds { safety.clearances_hold(junction, result.table) }
@@ -27,6 +28,18 @@ pub fn compile(junction: Junction) -> Timing {
       and every stage, needed in result.plan.needed {
         safety.length_of(result.table, stage) == needed + result.plan.spare[stage]
       }
+  }
+
+  // A junction is refused only if no table could keep the rules that the others are held to.
+  claim if succeeds { safety.keeps_rules(junction, result.table) }
+  claim if fails {
+    every table: List<Interval> { not safety.keeps_rules(junction, table) }
+  }
+
+  claim if fails TooShort { shortest_cycle, chain } {
+    junction.cycle < shortest_cycle
+      and blame.needs_at_least(junction, chain, shortest_cycle)
+      and blame.no_table_below(junction, shortest_cycle)
   }
 
   chosen = plan.make(junction)

@@ -29,7 +29,9 @@ pub fn make(junction: Junction) -> Plan {
   }
 
   claim if fails TooShort { shortest_cycle, chain } {
-    junction.cycle < shortest_cycle and blame.needs_at_least(junction, chain, shortest_cycle)
+    junction.cycle < shortest_cycle
+      and blame.needs_at_least(junction, chain, shortest_cycle)
+      and blame.no_table_below(junction, shortest_cycle)
   }
 
   required = requirements.of(junction)

@@ -80,30 +80,35 @@ pub spec fn spans_are_in_order(junction: Junction, spans: [Span]) -> Bool {
     })
 }
 
-// In a stage's span, exactly its movements are green. In the change that follows, those that the
-// next stage allows too stay green, and none is green that the next stage doesn't allow. This goes
-// by the clock, and doesn't read the intervals' labels.
+// Every second has the right greens. This goes by the clock, and doesn't read the intervals'
+// labels.
 pub spec fn lights_follow_spans(junction: Junction, table: [Interval], spans: [Span]) -> Bool {
-  spans.size == junction.stages.size and every index, span in spans {
-    stage = junction.stages[index]
-    next = junction.stages[if index + 1 < spans.size { index + 1 } else { 0 }]
-    every interval in table {
-      every second in interval.start..interval.end {
-        every movement in 0..junction.movements.size {
-          is_green = interval.shows(movement, :green)
-          if span.start <= second < span.end {
-            is_green == stage.allows(movement)
-          } else if span.end <= second < next_start(junction, spans, index) {
-            if is_green {
-              next.allows(movement)
-            } else {
-              not (stage.allows(movement) and next.allows(movement))
-            }
-          } else {
-            true
-          }
-        }
-      }
+  every interval in table {
+    every second in interval.start..interval.end {
+      every stage in 0..spans.size { has_right_greens(junction, spans, stage, interval, second) }
+    }
+  }
+}
+
+// In a stage's span, exactly its movements are green. In the change that follows, those that the
+// next stage allows too stay green, and none is green that the next stage doesn't allow.
+pub spec fn has_right_greens(
+  junction: Junction,
+  spans: [Span],
+  stage: Int,
+  interval: Interval,
+  second: Int,
+) -> Bool {
+  0 <= stage < spans.size == junction.stages.size and every movement in 0..junction.movements.size {
+    is_green = interval.shows(movement, :green)
+    is_allowed = junction.stages[stage].allows(movement)
+    is_next = junction.stages[if stage + 1 < spans.size { stage + 1 } else { 0 }].allows(movement)
+    if spans[stage].start <= second < spans[stage].end {
+      is_green == is_allowed
+    } else if spans[stage].end <= second < next_start(junction, spans, stage) {
+      if is_green { is_next } else { not (is_allowed and is_next) }
+    } else {
+      true
     }
   }
 }
@@ -184,6 +189,14 @@ pub spec fn warnings_follow_greens(junction: Junction, table: [Interval]) -> Boo
       }
     }
   }
+}
+
+// All that makes a table safe and true to its stages, whatever the weights.
+pub spec fn keeps_rules(junction: Junction, table: [Interval]) -> Bool {
+  fills_cycle(junction, table)
+    and clearances_hold(junction, table)
+    and greens_are_complete(junction, table)
+    and stages_run_in_order(junction, table)
 }
 
 pub fn check_cycle(junction: Junction, table: [Interval]) -> Bool {
