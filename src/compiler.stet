@@ -30,6 +30,9 @@ pub fn compile(junction: Junction) -> Timing {
       }
   }
 
+  // No second that could be spare is kept from the weights by calling it needed.
+  claim if succeeds { blame.no_table_below(junction, result.plan.needed.sum()) }
+
   // A junction is refused only if no table could keep the rules that the others are held to.
   claim if succeeds { safety.keeps_rules(junction, result.table) }
   claim if fails {

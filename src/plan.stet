@@ -28,6 +28,7 @@ pub fn make(junction: Junction) -> Plan {
     is_fair(result.spare, junction.stages.map(stage => Int(stage.weight)))
   }
 
+  claim if succeeds { blame.no_table_below(junction, result.needed.sum()) }
   claim if fails TooShort { shortest_cycle, chain } {
     junction.cycle < shortest_cycle
       and blame.needs_at_least(junction, chain, shortest_cycle)
@@ -42,6 +43,7 @@ pub fn make(junction: Junction) -> Plan {
   if shortest.cycle > junction.cycle { fail TooShort { shortest_cycle: shortest.cycle, chain } }
 
   needed = needed_lengths(junction, gaps, shortest.cycle)
+  if needed.sum() != shortest.cycle { panic("the needed seconds aren't the shortest cycle") }
 
   // A longer stage only widens the gaps that span it, so spare seconds can go anywhere.
   weights: List<Int> = junction.stages.map(stage => Int(stage.weight))
