@@ -21,6 +21,30 @@ const too_short_code: u8 = 1
 const bad_input_code: u8 = 2
 const lost_output_code: u8 = 3
 
+// The compiler's claims are about what's printed: it's given the junction that was read, and its
+// answer goes to the reports unchanged.
+claim before compiler.compile(junction) {
+  last description.read returned described and identical(described, junction)
+}
+
+claim before report.review(shown, timing, _) {
+  any compiler.compile(junction) returned compiled {
+    identical(junction, shown) and compiled == timing
+  }
+}
+
+claim before report.csv(shown, table, _) {
+  any compiler.compile(junction) returned compiled {
+    identical(junction, shown) and compiled.table == table
+  }
+}
+
+claim before shortfall.explain(shown, too_short) {
+  any compiler.compile(junction) failed refused {
+    identical(junction, shown) and refused == too_short
+  }
+}
+
 fn main() -> u8 {
   options = cli.read<Options>("stages") catch e { return cli.report(e) }
   file = options.file?.file()
