@@ -35,6 +35,9 @@ test is_real {
   1, 2, 15, [:warning(1), :clearance(0), :stage_green(2)] => false  // not the turn's clearance
   1, 0, 14, [:warning(0), :clearance(0), :stage_green(0)] => false  // nobody waits for it
   1, 2, 9, [:warning(1), :red(2), :min_green(2)]          => false  // not the walk's warning
+  1, 2, 15, [:warning(0), :clearance(0), :warning(2)]     => false  // it doesn't end in a green
+  1, 2, 7, [:warning(0), :clearance(0)]                   => false  // nor does this
+  3, 0, 7, [:stage_green(0)]                              => false  // there's no such stage
 }
 
 test "a chain has to close, and to be too long for a cycle that's a second shorter" {
