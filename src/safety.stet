@@ -323,8 +323,6 @@ fn check_spans(junction: Junction, spans: [Span]) -> Bool {
 
   var reached = 0
   for index, span in spans {
-    invariant every earlier in 0..index { spans[earlier].end <= reached }
-
     if span.start < reached or span.end > junction.cycle { return false }
     if span.end - span.start < junction.stages[index].min_green { return false }
     reached = span.end
@@ -377,7 +375,6 @@ pub fn check_lengths(table: [Interval], lengths: [Int]) -> Bool {
 
   var found = List.filled(lengths.size, 0)
   for index, interval in table {
-    invariant found.size == lengths.size
     invariant every stage in 0..found.size { found[stage] == length_of(table[..index], stage) }
 
     found[interval.stage] += interval.end - interval.start

@@ -12,19 +12,11 @@ pub proof fn chain_rules_out_shorter(junction: Junction, chain: [Requirement], l
     }
   } by {
     shorter = Junction { ..junction, cycle }
-    prove every link in chain { is_asked_for(shorter, link) } by {
-      cycle_is_ignored(junction, cycle, link)
-    }
 
     prove every spans: List<Span> { not is_timed(shorter, table, spans) } by {
       if is_timed(shorter, table, spans) { chain_fits(shorter, table, spans, chain) }
     }
   }
-}
-
-proof fn cycle_is_ignored(junction: Junction, cycle: Int, link: Requirement) {
-  require 1 <= cycle <= max_number, is_asked_for(junction, link)
-  claim is_asked_for(Junction { ..junction, cycle }, link)
 }
 
 // The table keeps the rules, and these are its stages' spans.
@@ -37,7 +29,8 @@ spec fn is_timed(junction: Junction, table: [Interval], spans: [Span]) -> Bool {
     and safety.lights_follow_spans(junction, table, spans)
 }
 
-// The chain may be open, so this allows for the time between its two ends.
+// The induction goes through chains that aren't closed, so this allows for the time between a
+// chain's two ends.
 proof fn chain_fits(junction: Junction, table: [Interval], spans: [Span], chain: [Requirement]) {
   require is_timed(junction, table, spans), spans.size == junction.stages.size, chain.size > 0
   require every link in chain { is_asked_for(junction, link) }
@@ -58,9 +51,9 @@ proof fn link_fits(junction: Junction, table: [Interval], spans: [Span], link: R
 
   from = link.gap.from
   to = link.gap.to
-  comes_later(junction, table, spans, from, to)
   match link.needs {
     [:min_green(entering)] => {
+      // The green can't have begun already, since stage `from` doesn't allow it.
       green_in_span(junction, table, spans, from, entering, spans[from].end - 1, 0)
       last_green_fits(junction, table, spans, from, to, entering, :min_green(entering), 0)
     }
@@ -107,7 +100,6 @@ proof fn waits_for_red(
   spec wait = junction.movements[movement].warning + 1
   claim is_held(junction, table, movement, ended, wait)
 
-  comes_later(junction, table, spans, stage, stage)
   green_stops(junction, table, spans, stage, movement, 0)
   prove every time in ended..ended + wait {
     not shows_at(junction, table, movement, :green, time)
@@ -134,7 +126,6 @@ proof fn waits_for_clearance(
   spec warning = junction.movements[clearance.from].warning
   claim is_held(junction, table, clearance.to, ended, warning + clearance.seconds)
 
-  comes_later(junction, table, spans, stage, stage)
   green_stops(junction, table, spans, stage, clearance.from, 0)
   prove every time in ended - 1..ended + warning + clearance.seconds {
     not shows_at(junction, table, clearance.to, :green, time)
@@ -158,15 +149,6 @@ spec fn lap(junction: Junction, from: Int, to: Int) -> Int {
   if to <= from { junction.cycle } else { 0 }
 }
 
-proof fn comes_later(junction: Junction, table: [Interval], spans: [Span], from: Int, to: Int) {
-  require is_timed(junction, table, spans), 0 <= from < spans.size, 0 <= to < spans.size
-  claim spans.size == junction.stages.size
-  claim safety.fills_cycle(junction, table)
-  claim safety.clearances_hold(junction, table) and safety.greens_are_complete(junction, table)
-  claim 0 <= spans[from].start < spans[from].end <= spans[to].start + lap(junction, from, to)
-  claim spans[to].start + junction.stages[to].min_green <= spans[to].end
-}
-
 // A movement that can't be green until `wait` seconds after stage `from` shows its green after
 // that.
 proof fn last_green_fits(
@@ -185,8 +167,9 @@ proof fn last_green_fits(
   claim wait + asked_seconds(junction, green) <= time_between(junction, spans, from, to)
 
   shift = lap(junction, from, to)
-  comes_later(junction, table, spans, from, to)
   green_in_span(junction, table, spans, to, movement, spans[to].start, shift)
+
+  // The movement is green when its stage's span begins, so the wait is over by then.
   prove spans[from].end + wait <= spans[to].start + shift
   if green is :min_green(_) {
     green_stops(junction, table, spans, to, movement, shift)
@@ -209,10 +192,6 @@ proof fn green_in_span(
   claim shows_at(junction, table, movement, :green, second + shift)
     == is_allowed(junction, stage, movement)
 
-  prove 0 <= second < junction.cycle
-
-  in_cycle(junction, second)
-  finds_interval(junction, table, second + shift)
   interval = table[interval_at(junction, table, second + shift)]
   prove safety.has_right_greens(junction, spans, stage, interval, second)
 }
@@ -232,12 +211,9 @@ proof fn green_stops(
 
   ended = spans[stage].end
   next = if stage + 1 < spans.size { stage + 1 } else { 0 }
-  comes_later(junction, table, spans, stage, next)
   green_in_span(junction, table, spans, stage, movement, ended - 1, shift)
   if ended < safety.next_start(junction, spans, stage) {
-    prove ended < junction.cycle
     in_cycle(junction, ended)
-    finds_interval(junction, table, ended + shift)
     interval = table[interval_at(junction, table, ended + shift)]
     prove safety.has_right_greens(junction, spans, stage, interval, ended)
   } else {
@@ -270,15 +246,6 @@ proof fn seconds_apart(junction: Junction, from: Int, to: Int) {
   claim second_of(junction, to) == (second_of(junction, from) + (to - from)) % junction.cycle
 }
 
-proof fn next_second(junction: Junction, time: Int) {
-  claim second_of(junction, time)
-    == if second_of(junction, time - 1) + 1 < junction.cycle {
-      second_of(junction, time - 1) + 1
-    } else {
-      0
-    }
-}
-
 spec fn interval_at(junction: Junction, table: [Interval], time: Int) -> Int {
   table.find_where(interval => second_of(junction, time) < interval.end) else 0
 }
@@ -295,21 +262,6 @@ spec fn shows_at(
     and interval.lights[movement] == light
 }
 
-proof fn finds_interval(junction: Junction, table: [Interval], time: Int) {
-  require safety.fills_cycle(junction, table)
-  claim 0 <= interval_at(junction, table, time) < table.size
-  claim table[interval_at(junction, table, time)].start
-    <= second_of(junction, time)
-    < table[interval_at(junction, table, time)].end
-}
-
-proof fn intervals_are_in_order(junction: Junction, table: [Interval], earlier: Int, later: Int) {
-  require safety.fills_cycle(junction, table), 0 <= earlier < later < table.size
-  claim table[earlier].end <= table[later].start
-
-  if earlier + 1 < later { intervals_are_in_order(junction, table, earlier, later - 1) }
-}
-
 // A light can only change where one interval gives way to the next.
 proof fn steps_on(junction: Junction, table: [Interval], time: Int) {
   require safety.fills_cycle(junction, table)
@@ -320,17 +272,6 @@ proof fn steps_on(junction: Junction, table: [Interval], time: Int) {
   claim after == before
     or (after == (if before + 1 < table.size { before + 1 } else { 0 })
       and table[after].start == second_of(junction, time))
-
-  finds_interval(junction, table, time - 1)
-  finds_interval(junction, table, time)
-  next_second(junction, time)
-  if before + 1 < table.size {
-    intervals_are_in_order(junction, table, before, table.size - 1)
-  }
-
-  if after < before { intervals_are_in_order(junction, table, after, before) }
-  if before + 1 < after { intervals_are_in_order(junction, table, before + 1, after) }
-  if after > 0 { intervals_are_in_order(junction, table, 0, after) }
 }
 
 proof fn shows_until(
@@ -347,7 +288,6 @@ proof fn shows_until(
   require safety.shows_for(junction, table, movement, light, second_of(junction, start), seconds)
   claim shows_at(junction, table, movement, light, time)
 
-  finds_interval(junction, table, time)
   seconds_apart(junction, start, time)
 }
 
@@ -414,7 +354,5 @@ proof fn clearance_waits(junction: Junction, table: [Interval], at: Int, lit: In
 
   claim not shows_at(junction, table, clearance.to, :green, time)
 
-  finds_interval(junction, table, lit)
-  finds_interval(junction, table, time)
   seconds_apart(junction, lit, time)
 }
