@@ -115,3 +115,19 @@ test "the requirements that are blamed add up to the shortest cycle" (seed: u32)
     return
   }
 }
+
+// These are too large for the model, so it's the compiler's own checks that judge them. The claims
+// say nothing about a run that one of those stops.
+test "a large junction gets a table in its shortest cycle, and none in less" (
+  seed: u32,
+  spare: u16,
+) {
+  longest = each(3, 60, 10_000_000)
+  drawn = samples.draw(seed, most_stages: 16, most_movements: 16, longest: longest).junction
+  shortest = shortest_cycle(drawn)
+  expect compile(Junction { ..drawn, cycle: shortest }).plan.spare.all(share => share == 0)
+  expect compile(Junction { ..drawn, cycle: shortest + spare }).plan.spare.sum() == spare
+  if shortest > 1 {
+    expect compile(Junction { ..drawn, cycle: shortest - 1 }) fails TooShort { .. }
+  }
+}
