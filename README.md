@@ -59,23 +59,45 @@ When a stage ends, its movements all begin their warnings together, except those
 allows too. Each of the next stage's movements turns green as soon as its own clearances have passed.
 To end one movement before another, give the other a further stage of its own.
 
-## How sure is the table?
+## How sure is the answer?
 
-**Checked on every run.** Each table is checked against the description before it's printed, and the
-program stops with no table if the check fails. It's proved that a table which passes keeps these rules
-in every second, across the end of the cycle too:
+**Checked on every run.** Each table and each "too short" is checked against the description before
+it's printed, and the program stops with neither if a check fails. The code that finds them isn't
+proved, but the checks are.
+
+It's proved that a table which passes keeps these rules in every second, across the end of the cycle too:
 - Conflicting movements are never green together, and every clearance holds.
 - The intervals leave no gap, and add up exactly to the cycle.
+- The lights run through the stages once each and in order. Each stage's movements are green together
+  for its minimum, with no other green. In a change, only the next stage's movements may be green.
+  Each interval names the stage or the change that it's really in.
 - A movement allowed in consecutive stages stays green between them.
-- Every green lasts its minimum, and is followed by exactly its warning and then by red.
+- Every green lasts its minimum, and is followed by exactly its warning and then by red. No warning
+  shows at any other time.
+- Each stage's intervals add up to its needed and its spare seconds.
 
-The same check requires the stages to run in order, each for its minimum and with no other movement
-green. That part of it is only tested.
+It's proved of a "too short" which passes, for any number of stages:
+- No table could keep the first five of those rules in your cycle, or in any cycle below the one that's
+  named as the least. The same goes for any cycle below a table's needed seconds.
+- Each requirement in the chain is one that you gave, or the second of red before a movement's next
+  green. They follow one another around the cycle, and together overrun any cycle below that least.
+
+So "too short" is about your stages as written, in which a green can't outlast its last stage or end
+before it. Other stages for the same movements might fit.
 
 **Proved.** The stages' needed and spare seconds add up to the cycle, and each stage's share of the
-spare seconds is less than a second from what its weight asks for.
+spare seconds is less than a second from what its weight asks for. The code that prints is given the
+junction that was read, and the table or the chain that passed its checks.
 
-**Only tested.** Reading the description and printing the table are tested by examples. That a table
-is found whenever the stages can fit, that the needed seconds are the fewest possible, and that a
-refusal blames the right requirements are tested on random junctions, against a model controller and
-a search of every stage length.
+**Only tested,** by examples and on random junctions:
+- That no check ever stops the program, and that the cycle named as the least does get a table.
+- That each movement turns green as soon as it may, against a model controller.
+- That seconds which are needed across several stages are divided among them by weight. Who gets an
+  odd second is tested by examples alone.
+- Reading the description. The proofs start from what was read, so random junctions are written out
+  and read back. Its refusals are tested by examples alone.
+- Printing. The review, its chart and the CSV are read back and compared with the table, and each row
+  of a "too short" with the line of the description that it quotes.
+
+The claims are on `compile` in src/compiler.stet, on `make` in src/plan.stet, and above `main` in
+src/main.stet. Their terms are defined in src/safety.stet, src/blame.stet and src/plan.stet.
