@@ -90,7 +90,8 @@ spare seconds is less than a second from what its weight asks for. The code that
 junction that was read, and the table or the chain that passed its checks.
 
 **Only tested,** by examples and on random junctions:
-- That no check ever stops the program, and that the cycle named as the least does get a table.
+- That no check ever stops the program, and that the cycle named as the least does get a table, unless
+  it's above the limit of 999,999,999.
 - That each movement turns green as soon as it may, against a model controller.
 - That seconds which are needed across several stages are divided among them by weight. Who gets an
   odd second is tested by examples alone.
