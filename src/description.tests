@@ -62,6 +62,11 @@ test "reads a file from Windows" {
   expect read("\u{feff}" + two_roads.replace("\n", "\r\n")) == read(two_roads)
 }
 
+test "a comment that ends in a lone CR doesn't hide the clearance after it" {
+  expect mistake_in(two_roads.replace("clearance", "# the roads cross\rclearance"))
+    == "4: there's an unusual line break (U+000D) in this line: end each line with LF or CR LF"
+}
+
 test mistake_in {
   ""                 => "0: there's no `cycle` line"
   "cycle 60"         => "0: there's no `stage` line"
