@@ -67,6 +67,26 @@ test "a comment that ends in a lone CR doesn't hide the clearance after it" {
     == "4: there's an unusual line break (U+000D) in this line: end each line with LF or CR LF"
 }
 
+fn statement_counts(junction: Junction) -> (Int, Int, Int) {
+  (junction.movements.size, junction.clearances.size, junction.stages.size)
+}
+
+// These are all the characters after which Unicode requires a new line.
+test "no statement is silently lost, however the line before it ends" (seed: u32) {
+  sample = samples.draw(seed, most_stages: 4, most_movements: 5, longest: 15)
+  line_break = each("\n", "\u{b}", "\u{c}", "\r", "\u{85}", "\u{2028}", "\u{2029}")
+  ending = each("", " # a comment") + line_break
+  lines = sample.text.lines()
+  for at in 1..lines.size {
+    parsed = read(lines[..at].join("\n") + ending + lines[at..].join("\n")) catch mistake {
+      expect line_break != "\n" and mistake.line == at
+      continue
+    }
+
+    expect statement_counts(parsed) == statement_counts(sample.junction)
+  }
+}
+
 test mistake_in {
   ""                 => "0: there's no `cycle` line"
   "cycle 60"         => "0: there's no `stage` line"
