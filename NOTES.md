@@ -32,5 +32,7 @@
 - A description is refused, at its first mistake, if a stage is empty or allows conflicting movements,
   a clearance is given in only one direction, a movement is in no stage, anything is given twice, or
   every weight is 0.
+- A line ends with LF or CR LF. Any other line break with text on both sides of it, such as a lone CR,
+  is refused, even in a comment.
 - Numbers go up to 999,999,999, so that sums can't overflow. A cycle and a minimum green are at least 1.
 - A name begins with a letter or a digit, in any script, and may also hold `_`, `-` and `.`. Case matters.

@@ -8,6 +8,7 @@ pub data Mistake { line: Int?, message: Text }
 pub fn read(text: Str) -> Junction {
   var draft = Draft {}
   for index, line in text.trim_prefix("\u{feff}").lines() {
+    check_line_breaks(line, index + 1)
     (statement, _) = line.cut('#')
     draft.add(statement, index + 1) catch e { fail Mistake { line: index + 1, message: e.message } }
   }
@@ -27,6 +28,19 @@ pub fn read(text: Str) -> Junction {
   check_clearances(described)
   check_stages(described)
   described
+}
+
+// Some editors start a new line at these characters and others don't, so there's no telling whether
+// what follows one is a statement or more of a comment. At either end of a line they do no harm.
+fn check_line_breaks(line: Str, number: Int) {
+  for c in unicode.trim(line).chars {
+    if c is not '\u{b}' | '\u{c}' | '\r' | '\u{85}' | '\u{2028}' | '\u{2029}' { continue }
+    code = "U+{Int(c).hex(4).upper_ascii()}"
+    fail Mistake {
+      line: number,
+      message: "there's an unusual line break ({code}) in this line: end each line with LF or CR LF",
+    }
+  }
 }
 
 // A missing direction is refused and not taken as 0, since that guess could cause a collision.

@@ -62,6 +62,10 @@ test "reads a file from Windows" {
   expect read("\u{feff}" + two_roads.replace("\n", "\r\n")) == read(two_roads)
 }
 
+test "a stray CR or a page break at either end of a line is ignored" {
+  expect read(two_roads.replace("\n", each("\r\r\n", "\n\r", "\n\u{c}"))) == read(two_roads)
+}
+
 test "a comment that ends in a lone CR doesn't hide the clearance after it" {
   expect mistake_in(two_roads.replace("clearance", "# the roads cross\rclearance"))
     == "4: there's an unusual line break (U+000D) in this line: end each line with LF or CR LF"
