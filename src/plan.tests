@@ -132,3 +132,23 @@ test "a shared green and a long clearance each follow their own stages' weights"
 
   expect make(junction).needed == [3, 7, 1, 41, 21, 1]
 }
+
+test "two stages that are alike share a green alike, whatever the stages between them need" {
+  junction = description.read("""
+    cycle 60
+    vehicle main min-green 6 warning 0
+    vehicle a min-green 3 warning 0
+    vehicle b min-green 3 warning 0
+    vehicle c min-green 3 warning 0
+    stage first: main
+    stage a1: a
+    stage a2: a
+    stage b1: b
+    stage b2: b
+    stage c1: c
+    stage c2: c
+    stage last: main
+    """)
+
+  expect make(junction).needed == [3, 2, 1, 2, 1, 2, 1, 3]
+}
