@@ -1,3 +1,4 @@
+import random
 import ./description
 
 fn two_roads(cycle: Int, first_weight: Int, second_weight: Int) -> Junction {
@@ -76,13 +77,24 @@ test needed_for_shared_green {
 type SmallWeight = Int where 0 <= it <= 9
 type SixStages = Int where 0 <= it < 6
 
-// Each stage needs a second by itself, and `main` needs `extra` more across the `shared` stages.
-fn needed_for_extra(weights: [Int], shared: [Int], extra: Int) -> List<Int> {
-  var text = "cycle 999\nvehicle main min-green {shared.size + extra} warning 0\n"
+// A movement that's green for `extra` seconds more than one in each of its stages.
+type SharedGreen { stages: List<Int>, extra: Int }
+
+// Each stage needs a second by itself, so all the other needed seconds are for the shared greens.
+fn needed_for_greens(weights: [Int], greens: [SharedGreen]) -> List<Int> {
+  var text = "cycle 999999999\n"
+  for index, green in greens {
+    text.add("vehicle shared{index} min-green {green.stages.size + green.extra} warning 0\n")
+  }
+
   for stage, weight in weights {
     text.add("vehicle own{stage} min-green 1 warning 0\n")
-    main = if shared.has(stage) { "main" } else { "" }
-    text.add("stage s{stage} weight {weight}: own{stage} {main}\n")
+    text.add("stage s{stage} weight {weight}: own{stage}")
+    for index, green in greens {
+      if green.stages.has(stage) { text.add(" shared{index}") }
+    }
+
+    text.add("\n")
   }
 
   make(description.read(text)).needed
@@ -97,7 +109,7 @@ test "a shared green follows its own stages' weights, wherever in the cycle they
   for first in 0..6 {
     for count in 2..6 {
       shared = List.filled_by(count, offset => (first + offset) % 6)
-      needed = needed_for_extra(weights, shared, extra)
+      needed = needed_for_greens(weights, [SharedGreen { stages: shared, extra }])
       expect needed.sum() == 6 + Int(extra)
 
       // Stages of weight 0 share alike, if they're all that there is.
@@ -151,4 +163,43 @@ test "two stages that are alike share a green alike, whatever the stages between
     """)
 
   expect make(junction).needed == [3, 2, 1, 2, 1, 2, 1, 3]
+}
+
+// The greens may be apart, overlap or lie inside one another.
+fn draw_greens(edit rng: random.Rng, stage_count: Int, longest: Int) -> List<SharedGreen> {
+  List.filled_by(1 + rng.below(stage_count), _ => {
+    first = rng.below(stage_count)
+    count = 2 + rng.below(min(3, stage_count - 2))
+    stages = List.filled_by(count, offset => (first + offset) % stage_count)
+    SharedGreen { stages, extra: rng.below(longest) }
+  })
+}
+
+// Whether a stage has a whole second more than its share of what it and another were given.
+fn is_ahead(stage: Int, other: Int, needed: [Int], weights: [Int]) -> Bool {
+  both = [stage, other]
+  asked = both.map(at => if both.all(either => weights[either] == 0) { 1 } else { weights[at] })
+  given = both.map(at => needed[at] - 1)
+  (given[0] - 1) * asked.sum() >= given.sum() * asked[0]
+}
+
+test "a stage is only a second ahead of another if a green needs that second there" (seed: u32) {
+  var rng = random.new(seed)
+  heaviest = each(1, 3, 1000)
+  longest = each(4, 30, 10_000_000)
+  stage_count = 3 + rng.below(10)
+  var weights = List.filled_by(stage_count, _ => rng.below(heaviest + 1))
+  weights[rng.below(stage_count)] = heaviest
+  greens = draw_greens(edit rng, stage_count, longest)
+
+  needed = needed_for_greens(weights, greens)
+  for stage in 0..stage_count {
+    for other in 0..stage_count {
+      if not is_ahead(stage, other, needed, weights) { continue }
+      var moved = copy needed
+      moved[stage] -= 1
+      moved[other] += 1
+      expect greens.any(green => green.stages.sum(at => moved[at] - 1) < green.extra)
+    }
+  }
 }
