@@ -203,3 +203,24 @@ test "a stage is only a second ahead of another if a green needs that second the
     }
   }
 }
+
+test "a shared green is divided as if it were alone, when no other has its stages" (seed: u32) {
+  var rng = random.new(seed)
+  heaviest = each(1, 10, 1000)
+  longest = each(30, 10_000_000)
+  stage_count = 4 + rng.below(12)
+  var weights = List.filled_by(stage_count, _ => rng.below(1 + rng.below(heaviest + 1)))
+  weights[rng.below(stage_count)] = heaviest
+
+  var greens = List<SharedGreen>()
+  for green in draw_greens(edit rng, stage_count, longest) {
+    is_apart = greens.all(kept => kept.stages.all(stage => not green.stages.has(stage)))
+    if is_apart { greens.push(green) }
+  }
+
+  together = needed_for_greens(weights, greens)
+  for green in greens {
+    alone = needed_for_greens(weights, [green])
+    expect green.stages.map(stage => together[stage]) == green.stages.map(stage => alone[stage])
+  }
+}
