@@ -25,7 +25,9 @@
 - A shared movement's minimum green covers its whole unbroken green, and not each stage. A movement
   that's green twice in a cycle gets its minimum both times.
 - Seconds that a minimum or a clearance needs across several stages count as needed, and are divided
-  by weight among the stages that can take them. A stage of weight 0 takes them only if no other can.
+  by weight among the stages that can take them, to within a second. Where such requirements overlap,
+  no stage keeps a whole second more than its share with another that could take that second. So a
+  stage of weight 0 keeps none that could be moved to a stage with a weight.
 - An odd spare second goes to the largest remainder, and in a tie to the earlier stage.
 - When the cycle is too short, only the longest chain of requirements is shown, on standard error.
   Shortening it may bring another to light. A chain can span several cycles, if greens overlap.

@@ -93,8 +93,9 @@ junction that was read, and the table or the chain that passed its checks.
 - That no check ever stops the program, and that the cycle named as the least does get a table, unless
   it's above the limit of 999,999,999.
 - That each movement turns green as soon as it may, against a model controller.
-- That seconds which are needed across several stages are divided among them by weight. Who gets an
-  odd second is tested by examples alone.
+- That seconds which are needed across several stages are divided among them by weight, to within a
+  second, as far as overlapping requirements allow. The random junctions for this have shared greens
+  only. Long clearances, and who gets an odd second, are tested by examples alone.
 - Reading the description. The proofs start from what was read, so random junctions are written out
   and read back. Its refusals are tested by examples alone.
 - Printing. The review, its chart and the CSV are read back and compared with the table, and each row

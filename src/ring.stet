@@ -8,6 +8,11 @@ pub data Gap { from: Size, to: Size, seconds: Int }
 // Whether the cycle starts again within the gap. One from a stage to itself spans a whole cycle.
 pub fn Gap.wraps(self) -> Bool { @to <= @from }
 
+// Whether this stage runs within the gap.
+pub fn Gap.spans(self, stage: Size) -> Bool {
+  if @wraps() { stage > @from or stage <= @to } else { @from < stage <= @to }
+}
+
 pub type Outcome =
   | ends(List<Int>)    // a time for the end of each stage, which meets every gap
   | chain(List<Size>)  // the positions of gaps that each begin where the one before ends
@@ -58,6 +63,17 @@ fn chain_behind(start: Size, gaps: [Gap], pushed_by: [Size?]) -> List<Size>? {
 
 pub fn fits(stage_count: Size, gaps: [Gap], cycle: Int) -> Bool {
   place(stage_count, gaps, cycle) is :ends(_)
+}
+
+// Returns the gaps that stages of these lengths meet with no second left over.
+pub fn tight_gaps(gaps: [Gap], lengths: [Int]) -> List<Gap> {
+  var ends = List<Int>(), cycle = 0
+  for length in lengths {
+    cycle += length
+    ends.push(cycle)
+  }
+
+  gaps.filter(gap => gap.earliest_end(ends, cycle) == ends[gap.to])
 }
 
 // The shortest cycle, and a chain of gaps that doesn't fit in one that's a second shorter.
