@@ -224,3 +224,10 @@ test "a shared green is divided as if it were alone, when no other has its stage
     expect green.stages.map(stage => together[stage]) == green.stages.map(stage => alone[stage])
   }
 }
+
+// Dividing all three seconds among the four stages would give one to the first.
+test "a green that just fits around two others leaves each with its own division" {
+  inner = [SharedGreen { stages: [0, 1], extra: 2 }, SharedGreen { stages: [2, 3], extra: 1 }]
+  outer = SharedGreen { stages: [0, 1, 2, 3], extra: 3 }
+  expect needed_for_greens([1, 4, 1, 3, 1], [inner[0], inner[1], outer]) == [1, 3, 1, 2, 1]
+}
