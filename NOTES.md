@@ -7,6 +7,17 @@
 - **Which seconds are spare?** Here they're the cycle less the shortest cycle that meets every
   requirement. The weights divide only those, and not the whole cycle.
 - **Is a minimum green a movement's or a stage's?** Every movement has one, and a stage may too.
+- **May one of a stage's movements end before the others?** Here they end together. So a crossing that
+  flashes for 15 s, beside a road with 3 s of amber, holds the junction for 12 s more than if it began
+  to flash early, and that can make a cycle too short. The engineer has to add a stage to avoid it.
+- **Should a missing clearance be refused?** Here two movements with no clearance don't conflict, so
+  one may turn green during the other's warning. The review lists such pairs if they share no stage,
+  but `--csv` says nothing. It could list them on standard error, or each could have to be declared.
+- **Should a stage of weight 0 get the fewest needed seconds that it can?** Here it may keep some, if
+  the only way to move them also shortens a stage with a weight. With four stages in which each
+  neighboring pair shares a 12 s green, weights 1, 1, 1, 0 get 6 s each, though 11, 1, 11, 1 would fit.
+- **Should names that can be confused be refused?** Here a movement named `second` or `stage` repeats
+  a heading of the CSV, and `café` is two names if its accent is typed in two ways.
 
 ## Rules that must always hold
 1. Conflicting movements are never green together.

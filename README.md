@@ -28,7 +28,8 @@ output couldn't be written.
 - Times are whole seconds. Declare a movement above the lines that name it.
 - `clearance A -> B 2` says that A and B conflict, and that A is red for 2 seconds, after its warning,
   before B turns green. Give both directions, or write `<->` if they're the same. **Movements with no
-  clearance are taken not to conflict.** The review lists such pairs if they share no stage.
+  clearance are taken not to conflict.** The review lists such pairs if they share no stage, but
+  `--csv` doesn't, so read the review first.
 - Stages run in the order that they're written, and the first follows the last. A stage may have a
   `weight`, and a `min-green` for which all its movements are green together. Both default to 1.
 
@@ -97,7 +98,7 @@ junction that was read, and the table or the chain that passed its checks.
   second, as far as overlapping requirements allow. The random junctions for this have shared greens
   only. Long clearances, and who gets an odd second, are tested by examples alone.
 - Reading the description. The proofs start from what was read, so random junctions are written out
-  and read back. Its refusals are tested by examples alone.
+  and read back. Its refusals are tested by examples alone, except for unusual line breaks.
 - Printing. The review, its chart and the CSV are read back and compared with the table, and each row
   of a "too short" with the line of the description that it quotes.
 
