@@ -1,21 +1,9 @@
 # Notes
 
 ## Open questions about the spec
-- **Where does a clearance begin?** Here it begins when the warning ends, so it's time on red. If the
-  engineers mean an intergreen, which begins when the green ends, their tables will be safe but
-  slower than they need be.
-- **Which seconds are spare?** Here they're the cycle less the shortest cycle that meets every
-  requirement. The weights divide only those, and not the whole cycle.
-- **Is a minimum green a movement's or a stage's?** Every movement has one, and a stage may too.
-- **May one of a stage's movements end before the others?** Here they end together. So a crossing that
-  flashes for 15 s, beside a road with 3 s of amber, holds the junction for 12 s more than if it began
-  to flash early, and that can make a cycle too short. The engineer has to add a stage to avoid it.
 - **Should a missing clearance be refused?** Here two movements with no clearance don't conflict, so
   one may turn green during the other's warning. The review lists such pairs if they share no stage,
   but `--csv` says nothing. It could list them on standard error, or each could have to be declared.
-- **Should a stage of weight 0 get the fewest needed seconds that it can?** Here it may keep some, if
-  the only way to move them also shortens a stage with a weight. With four stages in which each
-  neighboring pair shares a 12 s green, weights 1, 1, 1, 0 get 6 s each, though 11, 1, 11, 1 would fit.
 - **Should names that can be confused be refused?** Here a movement named `second` or `stage` repeats
   a heading of the CSV, and `café` is two names if its accent is typed in two ways.
 
@@ -30,15 +18,19 @@
 
 ## Other rules
 - Second 0 is the first in which all of the first stage's movements are green.
+- The spare seconds are the cycle less the least cycle that meets every requirement.
+- Every movement has to be given a minimum green.
 - A movement shows red for at least a second between its warning and its own next green.
 - A warning may run on into the next stage, if it conflicts with nothing there.
 - A movement that every stage allows is green all the time, whatever its minimum.
 - A shared movement's minimum green covers its whole unbroken green, and not each stage. A movement
   that's green twice in a cycle gets its minimum both times.
-- Seconds that a minimum or a clearance needs across several stages count as needed, and are divided
-  by weight among the stages that can take them, to within a second. Where such requirements overlap,
-  no stage keeps a whole second more than its share with another that could take that second. So a
-  stage of weight 0 keeps none that could be moved to a stage with a weight.
+- Each stage first gets what it needs by itself. The further seconds that a minimum or a clearance
+  needs across several stages count as needed too, and only they are divided by weight among the
+  stages that can take them, to within a second. Where such requirements overlap, no stage keeps a
+  whole second more than its share with another that could take that second.
+- A stage of weight 0 may keep some of those further seconds, if the only way to move them also
+  shortens a stage with a weight.
 - An odd spare second goes to the largest remainder, and in a tie to the earlier stage.
 - When the cycle is too short, only the longest chain of requirements is shown, on standard error.
   Shortening it may bring another to light. A chain can span several cycles, if greens overlap.
