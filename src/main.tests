@@ -1,5 +1,5 @@
 // These tests run the real main on a simulated machine.
-import server/scenarios { CommandResult, run_command, start_command }
+import server/scenarios { CommandResult, run_command, start_command, write_file }
 
 const crossing = """
   cycle 30
@@ -107,6 +107,76 @@ test "movements that share no stage and have no clearance are pointed out" with 
 
       Second by second
       """)
+  })
+}
+
+const forgotten_clearance = """
+  cycle 15
+  vehicle road min-green 7 warning 3
+  pedestrian walk min-green 4 warning 5
+  stage drive weight 3 min-green 1: road
+  stage cross weight 1 min-green 1: walk
+  """
+
+// Writes a CSV from its heading, and the cells that each run of rows has for so many seconds.
+fn csv_of(heading: Str, runs: [(Int, Str)]) -> Text {
+  var text = "{heading}\n"
+  for second, cells in runs.flat_map(((seconds, cells)) => List.filled(seconds, cells)) {
+    text.add("{second},{cells}\n")
+  }
+
+  text
+}
+
+fn notice(source: Str, pairs: Str) -> Text {
+  "stages: {source}: check that these don't conflict, since they share no stage and have no "
+    + "clearance\n{pairs}"
+}
+
+test "--csv points out a clearance that was left out" with scenarios {
+  expected = csv_of("second,stage,road,walk", [
+    (5, "drive,GREEN,flash"),
+    (5, "drive,GREEN,red"),
+    (3, "cross,amber,GREEN"),
+    (2, "cross,red,GREEN"),
+  ])
+
+  with_tool(() => {
+    expect run_command(each("--csv", "--csv -"), input: forgotten_clearance)
+      == CommandResult { stdout: expected, stderr: notice("standard input", "road with walk\n") }
+  })
+}
+
+test "--csv names the file, and lists each movement's pairs on one line" with scenarios {
+  mill = """
+    cycle 20
+    vehicle road min-green 5 warning 2
+    vehicle side min-green 4 warning 2
+    vehicle bikes min-green 3 warning 1
+    pedestrian walk min-green 4 warning 2
+    clearance road -> side 1
+    clearance side -> road 1
+    stage main weight 1 min-green 1: road
+    stage minor weight 1 min-green 1: side bikes
+    stage cross weight 1 min-green 1: walk
+    """
+
+  expected = csv_of("second,stage,road,side,bikes,walk", [
+    (2, "main,GREEN,red,red,flash"),
+    (5, "main,GREEN,red,red,red"),
+    (2, "to minor,amber,red,GREEN,red"),
+    (1, "to minor,red,red,GREEN,red"),
+    (5, "minor,red,GREEN,GREEN,red"),
+    (1, "cross,red,amber,amber,GREEN"),
+    (1, "cross,red,amber,red,GREEN"),
+    (3, "cross,red,red,red,GREEN"),
+  ])
+
+  pairs = "road with bikes, walk\nside with walk\nbikes with walk\n"
+  with_tool(() => {
+    write_file("mill.junction", mill)
+    expect run_command("--csv mill.junction")
+      == CommandResult { stdout: expected, stderr: notice("mill.junction", pairs) }
   })
 }
 
