@@ -39,6 +39,15 @@ claim before report.csv(shown, table, _) {
   }
 }
 
+// The CSV has no place for the pairs that may lack a clearance, so they're printed before it
+// begins.
+claim before report.csv(shown, _, _) {
+  any report.assumed_compatible(junction) returned pairs {
+    identical(junction, shown)
+      and (pairs.is_empty() or any io.print_error(notice) returned _ { notice.ends_with(pairs) })
+  }
+}
+
 claim before shortfall.explain(shown, too_short) {
   any compiler.compile(junction) failed refused {
     identical(junction, shown) and refused == too_short

@@ -1,5 +1,7 @@
 // These tests run the real main on a simulated machine.
 import server/scenarios { CommandResult, run_command, start_command, write_file }
+import ./junction { Junction }
+import ./samples
 
 const crossing = """
   cycle 30
@@ -177,6 +179,43 @@ test "--csv names the file, and lists each movement's pairs on one line" with sc
     write_file("mill.junction", mill)
     expect run_command("--csv mill.junction")
       == CommandResult { stdout: expected, stderr: notice("mill.junction", pairs) }
+  })
+}
+
+// A line for each movement that has no clearance and no stage in common with some later ones.
+fn doubtful_lines(junction: Junction) -> Text {
+  var lines = ""
+  for a, movement in junction.movements {
+    var others = List<Text>()
+    for b, other in junction.movements {
+      is_doubtful = a < b
+        and junction.clearances.all(clearance => (clearance.from, clearance.to) != (b, a))
+        and junction.stages.all(stage => not stage.movements.has_all(Set.of([a, b])))
+      if is_doubtful { others.push(other.name) }
+    }
+
+    if not others.is_empty() { lines.add("{movement.name} with {others.join(", ")}\n") }
+  }
+
+  lines
+}
+
+test "a table in either form comes with just the pairs that may lack a clearance" (seed: u32)
+    with scenarios {
+  sample = samples.draw(seed, most_stages: 7, most_movements: 8, longest: 5)
+  text = sample.text.replace("cycle 1\n", "cycle {samples.shortest_cycle(sample.junction)}\n")
+  pairs = doubtful_lines(sample.junction)
+  with_tool(() => {
+    review = run_command("", input: text)
+    csv = run_command("--csv", input: text)
+    expect (review.exit_code, csv.exit_code, review.stderr) == (0, 0, "")
+    if pairs.is_empty() {
+      expect not review.stdout.contains("no clearance")
+      expect csv.stderr == ""
+    } else {
+      expect review.stdout.contains("no clearance\n{pairs}\nSecond by second")
+      expect csv.stderr == notice("standard input", pairs)
+    }
   })
 }
 
