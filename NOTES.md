@@ -1,9 +1,6 @@
 # Notes
 
 ## Open questions about the spec
-- **Should a missing clearance be refused?** Here two movements with no clearance don't conflict, so
-  one may turn green during the other's warning. The review lists such pairs if they share no stage,
-  but `--csv` says nothing. It could list them on standard error, or each could have to be declared.
 - **Should names that can be confused be refused?** Here a movement named `second` or `stage` repeats
   a heading of the CSV, and `café` is two names if its accent is typed in two ways.
 
@@ -15,6 +12,8 @@
 5. Every green lasts its minimum, and is followed by its whole warning and then by red.
 6. Spare seconds are divided by my weights, to within a second.
 7. I'm told that the cycle is too short only when it is, and the requirements shown are the reason.
+8. I never get a table, in either form, without being told of every pair that shares no stage and has
+   no clearance.
 
 ## Other rules
 - Second 0 is the first in which all of the first stage's movements are green.
@@ -34,6 +33,8 @@
 - An odd spare second goes to the largest remainder, and in a tie to the earlier stage.
 - When the cycle is too short, only the longest chain of requirements is shown, on standard error.
   Shortening it may bring another to light. A chain can span several cycles, if greens overlap.
+- If standard error can't be written, `--csv` can't tell me of the pairs in rule 8, and still prints its
+  table with the same exit code. A refusal and a "too short" list no pairs.
 - A description is refused, at its first mistake, if a stage is empty or allows conflicting movements,
   a clearance is given in only one direction, a movement is in no stage, anything is given twice, or
   every weight is 0.

@@ -28,8 +28,8 @@ output couldn't be written.
 - Times are whole seconds. Declare a movement above the lines that name it.
 - `clearance A -> B 2` says that A and B conflict, and that A is red for 2 seconds, after its warning,
   before B turns green. Give both directions, or write `<->` if they're the same. **Movements with no
-  clearance are taken not to conflict.** The review lists such pairs if they share no stage, but
-  `--csv` doesn't, so read the review first.
+  clearance are taken not to conflict.** The review lists such pairs if they share no stage, and
+  `--csv` lists them on standard error, ahead of its table.
 - Stages run in the order that they're written, and the first follows the last. A stage may have a
   `weight`, and a `min-green` for which all its movements are green together. Both default to 1.
 

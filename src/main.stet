@@ -6,6 +6,7 @@ import io
 import system
 import ./compiler
 import ./description
+import ./junction { Junction }
 import ./report
 import ./shortfall
 
@@ -74,6 +75,7 @@ fn main() -> u8 {
     return too_short_code
   }
 
+  if options.csv { point_out_pairs(source, junction) }
   io.with_stdout(add => {
     if options.csv {
       report.csv(junction, timing.table, add)
@@ -85,6 +87,14 @@ fn main() -> u8 {
   }
 
   0
+}
+
+// Lists on standard error the pairs that may lack a clearance. The source is escaped, so that a
+// file's name can't add a line or hide the list.
+fn point_out_pairs(source: Str, junction: Junction) {
+  pairs = report.assumed_compatible(junction)
+  if pairs.is_empty() { return }
+  io.print_error("stages: {system.unquoted_line(source)}: check {report.what_to_check}\n{pairs}")
 }
 
 // Prints the message on standard error, with any control characters escaped, and returns the code.

@@ -1,6 +1,5 @@
 // These tests run the real main on a simulated machine.
 import server/scenarios { CommandResult, run_command, start_command, write_file }
-import ./junction { Junction }
 import ./samples
 
 const crossing = """
@@ -179,6 +178,22 @@ test "--csv names the file, and lists each movement's pairs on one line" with sc
     write_file("mill.junction", mill)
     expect run_command("--csv mill.junction")
       == CommandResult { stdout: expected, stderr: notice("mill.junction", pairs) }
+  })
+}
+
+test "a file's name can't hide the pairs that follow it" with scenarios {
+  with_tool(() => {
+    write_file("mill\u{1b}[8m", forgotten_clearance)
+    expect run_command("--csv mill\u{1b}[8m").stderr == notice("mill\\x1b[8m", "road with walk\n")
+  })
+}
+
+test "a cycle that's too short gets no list of pairs" with scenarios {
+  with_tool(() => {
+    ran = run_command("--csv", input: forgotten_clearance.replace("cycle 15", "cycle 10"))
+    expect (ran.exit_code, ran.stdout) == (1, "")
+    expect ran.stderr.starts_with("stages: standard input: a cycle of 10 s is too short")
+    expect ran.stderr.ends_with("in all, in one cycle\n")
   })
 }
 

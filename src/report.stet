@@ -8,12 +8,17 @@ import ./timetable { Interval, Light }
 const seconds_per_row = 60
 const seconds_per_tick = 10
 
+// The heading of the pairs from `assumed_compatible`, after its first word.
+pub const what_to_check =
+  "that these don't conflict, since they share no stage and have no clearance"
+
 pub fn review(junction: Junction, timing: Timing, add: fn([u8]) fails io.Error) {
   needed = timing.plan.needed.sum()
   add("Cycle of {junction.cycle} s: {needed} s needed, {timing.plan.spare.sum()} s spare\n")
   add("\n{stage_table(junction, timing)}")
   add("\n{interval_table(junction, timing.table)}")
-  add(assumed_compatible(junction))
+  pairs = assumed_compatible(junction)
+  if not pairs.is_empty() { add("\nCheck {what_to_check}\n{pairs}\n") }
   add("\nSecond by second: G is green, a is amber, f is flashing and . is red")
   for start in 0..junction.cycle by seconds_per_row {
     add("\n{chart(junction, timing.table, start, min(start + seconds_per_row, junction.cycle))}")
@@ -67,9 +72,9 @@ fn stage_and_lights(junction: Junction, interval: Interval) -> List<Text> {
 
 // Lists the pairs of movements that share no stage and have no clearance. One may turn green during
 // the other's warning, so a clearance that was left out by mistake would be dangerous.
-fn assumed_compatible(junction: Junction) -> Text {
+pub fn assumed_compatible(junction: Junction) -> Text {
   conflicts = Set.of(junction.clearances.map(clearance => (clearance.from, clearance.to)))
-  var lines = ""
+  var lines = List<Text>()
   for index, movement in junction.movements {
     var others = List<Text>()
     for other in index + 1..junction.movements.size {
@@ -79,11 +84,10 @@ fn assumed_compatible(junction: Junction) -> Text {
       }
     }
 
-    if not others.is_empty() { lines.add("{movement.name} with {others.join(", ")}\n") }
+    if not others.is_empty() { lines.push("{movement.name} with {others.join(", ")}") }
   }
 
-  if lines.is_empty() { return "" }
-  "\nCheck that these don't conflict, since they share no stage and have no clearance\n{lines}"
+  lines.join("\n")
 }
 
 // Draws the seconds from `start` up to `end`, with a row for each movement and a letter for each

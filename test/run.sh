@@ -30,6 +30,26 @@ expect_text out usage
 
 expect_exit 2 "$PROGRAM" --no-such-option
 
+# The pairs that may lack a clearance come ahead of the CSV.
+grep -v '^clearance.*crossing' "$example" > forgotten
+expect_exit 0 "$PROGRAM" --csv forgotten
+expect_text err 'eastbound with crossing'
+mv out table
+cat err table > both
+expect_exit 0 sh -c '"$0" --csv forgotten 2>&1' "$PROGRAM"
+cmp out both
+
+# The CSV and the exit code are the same if standard error is closed, has no reader or is full.
+expect_table_with() {
+  expect_exit 0 sh -c "\"\$0\" --csv forgotten $1" "$PROGRAM"
+  cmp out table
+}
+
+expect_table_with '2>&-'
+mkfifo unread
+expect_table_with '3<> unread 2> unread 3<&-'
+if [ -e /dev/full ]; then expect_table_with '2> /dev/full'; fi
+
 # A table that couldn't be written mustn't look like a success.
 if [ -e /dev/full ]; then
   expect_exit 3 sh -c '"$0" "$1" > /dev/full' "$PROGRAM" "$example"
