@@ -267,6 +267,32 @@ test "input that can't be used is refused, with its place" with scenarios {
   })
 }
 
+// The movements are declared on lines 2 and 3, and 12 s is the least cycle.
+fn two_avenues(first: Str, second: Str, cycle: Int = 14) -> Text {
+  """
+    cycle {cycle}
+    vehicle {first} min-green 3 warning 2
+    vehicle {second} min-green 3 warning 2
+    clearance {first} -> {second} 1
+    clearance {second} -> {first} 1
+    stage a weight 1 min-green 1: {first}
+    stage b weight 1 min-green 1: {second}
+    """
+}
+
+fn heading_refusal(line: Int, name: Str) -> CommandResult {
+  refusal(
+    "standard input:{line}: the CSV already has a column named `{name}`, so rename this movement"
+  )
+}
+
+test "--csv refuses a movement that's named like one of its own columns" with scenarios {
+  name = each("second", "stage")
+  with_tool(() => {
+    expect run_command("--csv", input: two_avenues("first", name)) == heading_refusal(3, name)
+  })
+}
+
 test "a reader that goes away ends the tool with 141" with scenarios {
   with_tool(() => {
     process = start_command("crossing")
