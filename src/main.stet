@@ -49,6 +49,9 @@ claim before report.csv(shown, _, _) {
   }
 }
 
+// No two columns of a CSV have the same heading.
+claim before report.csv(shown, _, _) { report.csv_headings(shown).all_distinct(heading => heading) }
+
 claim before shortfall.explain(shown, too_short) {
   any compiler.compile(junction) failed refused {
     identical(junction, shown) and refused == too_short

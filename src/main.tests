@@ -293,6 +293,27 @@ test "--csv refuses a movement that's named like one of its own columns" with sc
   })
 }
 
+// The names are taken from a real CSV, so a column that's added later is tried too.
+test "a CSV is refused just when it would repeat a heading" with scenarios {
+  with_tool(() => {
+    headings = run_command("--csv crossing").stdout.cut('\n').0.split(',').map(word => "{word}")
+    own = headings.filter(heading => heading is not "road" | "walk")
+    names = own.flat_map(name => [name, name.upper_ascii(), "{name}s", name[1..]])
+    for first in names {
+      for second in names.filter(name => name != first) {
+        ran = run_command("--csv", input: two_avenues(first, second))
+        if own.has(first) {
+          expect ran == heading_refusal(2, first)
+        } else if own.has(second) {
+          expect ran == heading_refusal(3, second)
+        } else {
+          expect ran.exit_code == 0 and ran.stdout.starts_with("{own.join(",")},{first},{second}\n")
+        }
+      }
+    }
+  })
+}
+
 test "a reader that goes away ends the tool with 141" with scenarios {
   with_tool(() => {
     process = start_command("crossing")

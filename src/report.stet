@@ -25,9 +25,15 @@ pub fn review(junction: Junction, timing: Timing, add: fn([u8]) fails io.Error) 
   }
 }
 
+const own_headings: List<Text> = ["second", "stage"]
+
+pub fn csv_headings(junction: Junction) -> List<Text> {
+  own_headings + junction.movements.map(movement => movement.name)
+}
+
 // Writes a row for each second. A name never holds a comma or a quote, so none needs quoting.
 pub fn csv(junction: Junction, table: [Interval], add: fn([u8]) fails io.Error) {
-  add("second,stage,{junction.movements.map(movement => movement.name).join(",")}\n")
+  add("{csv_headings(junction).join(",")}\n")
   for interval in table {
     cells = stage_and_lights(junction, interval).join(",")
     for second in interval.start..interval.end { add("{second},{cells}\n") }
