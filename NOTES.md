@@ -1,8 +1,7 @@
 # Notes
 
 ## Open questions about the spec
-- **Should names that can be confused be refused?** Here a movement named `second` or `stage` repeats
-  a heading of the CSV, and `café` is two names if its accent is typed in two ways.
+None.
 
 ## Rules that must always hold
 1. Conflicting movements are never green together.
@@ -14,6 +13,7 @@
 7. I'm told that the cycle is too short only when it is, and the requirements shown are the reason.
 8. I never get a table, in either form, without being told of every pair that shares no stage and has
    no clearance.
+9. No two columns of a CSV have the same heading.
 
 ## Other rules
 - Second 0 is the first in which all of the first stage's movements are green.
@@ -41,4 +41,7 @@
 - A line ends with LF or CR LF. Any other line break with text on both sides of it, such as a lone CR,
   is refused, even in a comment.
 - Numbers go up to 999,999,999, so that sums can't overflow. A cycle and a minimum green are at least 1.
-- A name begins with a letter or a digit, in any script, and may also hold `_`, `-` and `.`. Case matters.
+- A name begins with a letter or a digit, in any script, and may also hold `_`, `-` and `.`. Names are
+  taken exactly as typed, so case matters, and an accent that's typed in two ways makes two names.
+- A movement's name that would repeat a heading of the CSV is reported after any other mistake in the
+  description, and ahead of "too short". If there are two, the earlier is given.

@@ -30,6 +30,7 @@ output couldn't be written.
   before B turns green. Give both directions, or write `<->` if they're the same. **Movements with no
   clearance are taken not to conflict.** The review lists such pairs if they share no stage, and
   `--csv` lists them on standard error, ahead of its table.
+- `--csv` refuses a movement named `second` or `stage`, since it has columns with those headings.
 - Stages run in the order that they're written, and the first follows the last. A stage may have a
   `weight`, and a `min-green` for which all its movements are green together. Both default to 1.
 

@@ -73,6 +73,11 @@ fn main() -> u8 {
     return complain(bad_input_code, "{place}: {mistake.message}")
   }
 
+  if options.csv and report.repeated_heading(junction) is some(movement) {
+    message = "the CSV already has a column named `{movement.name}`, so rename this movement"
+    return complain(bad_input_code, "{source}:{movement.line}: {message}")
+  }
+
   timing = compiler.compile(junction) catch too_short {
     io.print_error("stages: {source}: {shortfall.explain(junction, too_short)}")
     return too_short_code

@@ -2,7 +2,7 @@
 import io
 import unicode
 import ./compiler { Timing }
-import ./junction { Junction, Kind }
+import ./junction { Junction, Kind, Movement }
 import ./timetable { Interval, Light }
 
 const seconds_per_row = 60
@@ -29,6 +29,23 @@ const own_headings: List<Text> = ["second", "stage"]
 
 pub fn csv_headings(junction: Junction) -> List<Text> {
   own_headings + junction.movements.map(movement => movement.name)
+}
+
+// Returns the first movement whose name is the heading of an earlier column.
+pub fn repeated_heading(junction: Junction) -> Movement? {
+  claim (result is none) == csv_headings(junction).all_distinct(heading => heading)
+
+  headings = csv_headings(junction)
+  var taken = Set<Text>()
+  for column, heading in headings {
+    invariant headings[..column].all_distinct(earlier => earlier)
+    invariant every name: Text { taken.has(name) == headings[..column].has(name) }
+
+    if taken.has(heading) { return junction.movements[column - own_headings.size] }
+    taken.add(heading)
+  }
+
+  none
 }
 
 // Writes a row for each second. A name never holds a comma or a quote, so none needs quoting.
