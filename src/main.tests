@@ -70,6 +70,55 @@ test "a long cycle's chart goes on in a second block" with scenarios {
   })
 }
 
+// By themselves, lead needs 17 s and through needs 1 s. The green that they share needs 16 s more.
+test "only the seconds beyond what each stage needs by itself are divided" with scenarios {
+  text = """
+    cycle 52
+    vehicle main min-green 29 warning 3
+    vehicle turn min-green 12 warning 3
+    vehicle side min-green 7 warning 3
+    clearance main -> side 2
+    clearance side -> main 2
+    clearance turn -> side 2
+    clearance side -> turn 2
+    stage lead weight 1 min-green 1: main turn
+    stage through weight 1 min-green 1: main
+    stage minor weight 1 min-green 1: side
+    """
+
+  review = """
+    Cycle of 52 s: 46 s needed, 6 s spare
+
+    Stages, each with the change that leads into it
+    Stage    Weight  Needed  Spare  Length
+    lead          1      25      2      27
+    through       1       9      2      11
+    minor         1      12      2      14
+
+    Intervals
+    Start  End  Seconds  Stage     main   turn   side
+        0   22       22  lead      GREEN  GREEN  red
+       22   25        3  through   GREEN  amber  red
+       25   33        8  through   GREEN  red    red
+       33   36        3  to minor  amber  red    red
+       36   38        2  to minor  red    red    red
+       38   47        9  minor     red    red    GREEN
+       47   50        3  to lead   red    red    amber
+       50   52        2  to lead   red    red    red
+
+    Second by second: G is green, a is amber, f is flashing and . is red
+          0         10        20        30        40        50
+    main  GGGGGGGGGGGGGGGGGGGGGGGGGGGGGGGGGaaa................
+    turn  GGGGGGGGGGGGGGGGGGGGGGaaa...........................
+    side  ......................................GGGGGGGGGaaa..
+
+    """
+
+  with_tool(() => {
+    expect run_command("", input: text) == CommandResult { stdout: review }
+  })
+}
+
 test "--csv has a row for each second" with scenarios {
   var expected = "second,stage,road,walk\n"
   for second in 0..30 {

@@ -145,6 +145,89 @@ test "a shared green and a long clearance each follow their own stages' weights"
   expect make(junction).needed == [3, 7, 1, 41, 21, 1]
 }
 
+// A stage with a movement of its own, which waits for the warning of the one in the stage before,
+// and then for a clearance.
+type OwnTimes { weight: Int, warning: Int, clearance: Int, min_green: Int, stage_green: Int }
+
+fn draw_times(edit rng: random.Rng, longest: Int) -> List<OwnTimes> {
+  stage_count = 3 + rng.below(5)
+  weighted = rng.below(stage_count)
+  List.filled_by(stage_count, stage => OwnTimes {
+    weight: rng.below(5) + if stage == weighted { 1 } else { 0 },
+    warning: rng.below(longest),
+    clearance: rng.below(longest),
+    min_green: 1 + rng.below(longest),
+    stage_green: 1 + rng.below(longest),
+  })
+}
+
+fn needs_by_itself(stages: [OwnTimes], stage: Int) -> Int {
+  times = stages[stage]
+  previous = stages[(stage - 1).floor_mod(stages.size)]
+  previous.warning + times.clearance + max(times.min_green, times.stage_green)
+}
+
+type Across = shared_green | long_clearance
+
+// Describes the stages, and a requirement that those in `span` last `seconds` together.
+fn describe(stages: [OwnTimes], across: Across, span: [Int], seconds: Int) -> Text {
+  var text = "cycle 999999999\n"
+  var allowed = List.filled_by(stages.size, stage => "own{stage}")
+  for stage, times in stages {
+    text.add("vehicle own{stage} min-green {times.min_green} warning {times.warning}\n")
+  }
+
+  match across {
+    :shared_green => {
+      text.add("vehicle shared min-green {seconds} warning 0\n")
+      for stage in span { allowed[stage].add(" shared") }
+    }
+    :long_clearance => {
+      last = span[span.size - 1]
+      text.add("vehicle early min-green 1 warning 0\nvehicle late min-green 1 warning 0\n")
+      text.add("clearance early -> late {seconds - stages[last].stage_green}\n")
+      text.add("clearance late -> early 0\n")
+      allowed[(span[0] - 1).floor_mod(stages.size)].add(" early")
+      allowed[last].add(" late")
+    }
+  }
+
+  for stage, times in stages {
+    previous = (stage - 1).floor_mod(stages.size)
+    text.add("clearance own{previous} -> own{stage} {times.clearance}\n")
+    text.add("clearance own{stage} -> own{previous} 0\n")
+    text.add(
+      "stage s{stage} weight {times.weight} min-green {times.stage_green}: {allowed[stage]}\n"
+    )
+  }
+
+  text
+}
+
+test "stages with unequal needs of their own divide just the further seconds" (seed: u32) {
+  var rng = random.new(seed)
+  across = each(Across.all)
+  longest = each(4, 30, 10_000_000)
+  stages = draw_times(edit rng, longest)
+  own = List.filled_by(stages.size, stage => needs_by_itself(stages, stage))
+  for first in 0..stages.size {
+    span = List.filled_by(2 + rng.below(stages.size - 2), offset => (first + offset) % stages.size)
+    extra = rng.below(3 * longest)
+    text = describe(stages, across, span, span.sum(stage => own[stage]) + extra)
+    needed = make(description.read(text)).needed
+    expect needed.sum() == own.sum() + extra
+
+    are_all_zero = span.all(stage => stages[stage].weight == 0)
+    asked = List.filled_by(stages.size, stage => {
+      if not span.has(stage) { 0 } else if are_all_zero { 1 } else { stages[stage].weight }
+    })
+
+    for stage, length in needed {
+      expect ((length - own[stage]) * asked.sum() - extra * asked[stage]).abs() < asked.sum()
+    }
+  }
+}
+
 test "two stages that are alike share a green alike, whatever the stages between them need" {
   junction = description.read("""
     cycle 60
