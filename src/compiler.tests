@@ -104,6 +104,37 @@ test "a stage of weight 0 has no second that a stage with a weight could take" (
   }
 }
 
+// The least length that works for a stage, when all the others are long enough for any requirement.
+fn needs_by_itself(junction: Junction, stage: Int, ample: Int) -> Int {
+  var lengths = List.filled(junction.stages.size, ample)
+  lengths[stage] = 1
+  while run_controller(junction, lengths) is none { lengths[stage] += 1 }
+  lengths[stage]
+}
+
+// Here the shared greens and the clearances overlap in any way.
+test "beyond its own needs, a stage is only a second ahead of another if it must be" (seed: u32) {
+  longest = 6
+  drawn = samples.draw(seed, most_stages: 6, most_movements: 5, longest: longest).junction
+  junction = samples.with_spare(drawn, 0)
+  needed = compile(junction).plan.needed
+  further = List.filled_by(needed.size, stage => {
+    needed[stage] - needs_by_itself(junction, stage, ample: 3 * longest)
+  })
+
+  for from, giver in junction.stages {
+    for to, taker in junction.stages {
+      // Two stages of weight 0 share alike.
+      asked = if giver.weight + taker.weight == 0 { [1, 1] } else { [giver.weight, taker.weight] }
+      if (further[from] - 1) * asked.sum() < (further[from] + further[to]) * asked[0] { continue }
+      var moved = copy needed
+      moved[from] -= 1
+      moved[to] += 1
+      expect run_controller(junction, moved) is none
+    }
+  }
+}
+
 test "the requirements that are blamed add up to the shortest cycle" (seed: u32) {
   junction = samples.draw(seed, most_stages: 7, most_movements: 8, longest: 15).junction
   _ = compile(junction) catch too_short {
