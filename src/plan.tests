@@ -77,18 +77,23 @@ test needed_for_shared_green {
 type SmallWeight = Int where 0 <= it <= 9
 type SixStages = Int where 0 <= it < 6
 
-// A movement that's green for `extra` seconds more than one in each of its stages.
+// A movement that's green for `extra` seconds more than its stages need by themselves.
 type SharedGreen { stages: List<Int>, extra: Int }
 
 // Each stage needs a second by itself, so all the other needed seconds are for the shared greens.
 fn needed_for_greens(weights: [Int], greens: [SharedGreen]) -> List<Int> {
+  needed_with_own(List.filled(weights.size, 1), weights, greens)
+}
+
+fn needed_with_own(own: [Int], weights: [Int], greens: [SharedGreen]) -> List<Int> {
   var text = "cycle 999999999\n"
   for index, green in greens {
-    text.add("vehicle shared{index} min-green {green.stages.size + green.extra} warning 0\n")
+    min_green = green.stages.sum(stage => own[stage]) + green.extra
+    text.add("vehicle shared{index} min-green {min_green} warning 0\n")
   }
 
   for stage, weight in weights {
-    text.add("vehicle own{stage} min-green 1 warning 0\n")
+    text.add("vehicle own{stage} min-green {own[stage]} warning 0\n")
     text.add("stage s{stage} weight {weight}: own{stage}")
     for index, green in greens {
       if green.stages.has(stage) { text.add(" shared{index}") }
@@ -306,6 +311,21 @@ test "a shared green is divided as if it were alone, when no other has its stage
     alone = needed_for_greens(weights, [green])
     expect green.stages.map(stage => together[stage]) == green.stages.map(stage => alone[stage])
   }
+}
+
+test "overlapping greens are divided alike, whatever the stages need by themselves" (seed: u32) {
+  var rng = random.new(seed)
+  heaviest = each(1, 10)
+  longest = each(4, 30, 10_000_000)
+  stage_count = 3 + rng.below(10)
+  var weights = List.filled_by(stage_count, _ => rng.below(heaviest + 1))
+  weights[rng.below(stage_count)] = heaviest
+  greens = draw_greens(edit rng, stage_count, longest)
+
+  own = List.filled_by(stage_count, _ => 1 + rng.below(longest))
+  further = needed_for_greens(weights, greens).map(length => length - 1)
+  expect needed_with_own(own, weights, greens)
+    == List.filled_by(stage_count, stage => own[stage] + further[stage])
 }
 
 // Dividing all three seconds among the four stages would give one to the first.
