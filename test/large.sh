@@ -47,6 +47,13 @@ tail -n +2 table | awk -F, '
   { for (m = 3; m <= NF; m++) row[m - 3] = row[m - 3] ($m == "red" ? "." : substr($m, 1, 1)) }
   END { for (m = 0; m < 60; m++) print row[m] }' | cmp - charted
 
+# With no clearances, the CSV comes with all 1,710 of the pairs that the review lists.
+grep -v '^clearance' large > forgotten
+"$PROGRAM" --csv forgotten 2> notice > /dev/null
+"$PROGRAM" forgotten | grep '^m[0-9]* with ' > pairs
+tail -n +2 notice | cmp - pairs
+[ "$(tr ',' '\n' < pairs | wc -l)" -eq 1710 ]
+
 cat > longest <<END
 cycle 999999999
 vehicle a min-green 999999999 warning 999999999
