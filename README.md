@@ -89,19 +89,23 @@ before it. Other stages for the same movements might fit.
 
 **Proved.** The stages' needed and spare seconds add up to the cycle, and each stage's share of the
 spare seconds is less than a second from what its weight asks for. The code that prints is given the
-junction that was read, and the table or the chain that passed its checks.
+junction that was read, and the table or the chain that passed its checks. Before a CSV begins, the
+pairs that were found to share no stage and have no clearance are sent to standard error. The headings
+that a CSV is given all differ, which is checked before each one.
 
 **Only tested,** by examples and on random junctions:
 - That no check ever stops the program, and that the cycle named as the least does get a table, unless
   it's above the limit of 999,999,999.
 - That each movement turns green as soon as it may, against a model controller.
-- That seconds which are needed across several stages are divided among them by weight, to within a
-  second, as far as overlapping requirements allow. The random junctions for this have shared greens
-  only. Long clearances, and who gets an odd second, are tested by examples alone.
+- That each stage first gets what it needs by itself, and that the further seconds which a shared green
+  or a long clearance needs are divided by weight, to within a second, as far as overlapping
+  requirements allow. Who gets an odd second is tested by examples alone.
+- Finding the pairs that share no stage and have no clearance, and listing them in the review.
 - Reading the description. The proofs start from what was read, so random junctions are written out
   and read back. Its refusals are tested by examples alone, except for unusual line breaks.
 - Printing. The review, its chart and the CSV are read back and compared with the table, and each row
   of a "too short" with the line of the description that it quotes.
 
-The claims are on `compile` in src/compiler.stet, on `make` in src/plan.stet, and above `main` in
-src/main.stet. Their terms are defined in src/safety.stet, src/blame.stet and src/plan.stet.
+The claims are on `compile` in src/compiler.stet, on `make` in src/plan.stet, on `repeated_heading`
+in src/report.stet, and above `main` in src/main.stet. Their terms are defined in src/safety.stet,
+src/blame.stet and src/plan.stet.
