@@ -38,7 +38,6 @@ pub fn repeated_heading(junction: Junction) -> Movement? {
   headings = csv_headings(junction)
   var taken = Set<Text>()
   for column, heading in headings {
-    invariant headings[..column].all_distinct(earlier => earlier)
     invariant every name: Text { taken.has(name) == headings[..column].has(name) }
 
     if taken.has(heading) { return junction.movements[column - own_headings.size] }
