@@ -14,6 +14,9 @@ None.
 8. I never get a table, in either form, without being told of every pair that shares no stage and has
    no clearance.
 9. No two columns of a CSV have the same heading.
+10. A green that I end early ends exactly its seconds before its stage does, and no other green ends
+    before its stage. Rules 1 to 7 hold with early ends too.
+11. A movement whose seconds were worked out never holds up a movement of the next stage.
 
 ## Other rules
 - Second 0 is the first in which all of the first stage's movements are green.
@@ -24,6 +27,8 @@ None.
 - A movement that every stage allows is green all the time, whatever its minimum.
 - A shared movement's minimum green covers its whole unbroken green, and not each stage. A movement
   that's green twice in a cycle gets its minimum both times.
+- An early end is never trimmed to fit the cycle, and spare seconds never change it. It counts in the
+  needed seconds and in the least cycle, which may rise or fall.
 - Each stage first gets what it needs by itself. The further seconds that a minimum or a clearance
   needs across several stages count as needed too, and only they are divided by weight among the
   stages that can take them, to within a second. Where such requirements overlap, no stage keeps a
@@ -33,14 +38,22 @@ None.
 - An odd spare second goes to the largest remainder, and in a tie to the earlier stage.
 - When the cycle is too short, only the longest chain of requirements is shown, on standard error.
   Shortening it may bring another to light. A chain can span several cycles, if greens overlap.
+- A chain has no row for 0 seconds, so none for an early end that was worked out as 0. Where a stage's
+  minimum is followed by several equally early ends, it names the one that was written first.
 - If standard error can't be written, `--csv` can't tell me of the pairs in rule 8, and still prints its
   table with the same exit code. A refusal and a "too short" list no pairs.
 - A description is refused, at its first mistake, if a stage is empty or allows conflicting movements,
   a clearance is given in only one direction, a movement is in no stage, anything is given twice, or
   every weight is 0.
+- An `early` line is refused, with its number, if its movement or its stage isn't declared above it,
+  its seconds aren't from 1 to 999,999,999, or the stage doesn't allow the movement. So is one whose
+  movement the next stage allows too, and the last of those that leave a stage with no movement that
+  lasts to its end, even if some would be worked out as 0. Those two are looked for after the
+  description's other mistakes, in the order of the lines.
 - A line ends with LF or CR LF. Any other line break with text on both sides of it, such as a lone CR,
   is refused, even in a comment.
 - Numbers go up to 999,999,999, so that sums can't overflow. A cycle and a minimum green are at least 1.
+  An early end that's worked out may be longer, and then no cycle is long enough.
 - A name begins with a letter or a digit, in any script, and may also hold `_`, `-` and `.`. Names are
   taken exactly as typed, so case matters, and an accent that's typed in two ways makes two names.
 - A movement's name that would repeat a heading of the CSV is reported after any other mistake in the
