@@ -2,7 +2,8 @@
 // These are difference constraints, so the Bellman-Ford algorithm either meets them all, or finds a
 // closed chain of them that's longer than the cycles that it spans.
 
-// At least `seconds` pass from the end of stage `from` to the next end of stage `to`.
+// At least `seconds` pass from the end of stage `from` to the next end of stage `to`. They may
+// be negative, and then the gap asks for nothing of stages that run in order.
 pub data Gap { from: Size, to: Size, seconds: Int }
 
 // Whether the cycle starts again within the gap. One from a stage to itself spans a whole cycle.
@@ -81,7 +82,7 @@ pub data Shortest { cycle: Int, chain: List<Size> }
 
 // The gaps have to rule out a cycle of 0 seconds, as they do if each stage takes some time.
 pub fn shortest_cycle(stage_count: Size, gaps: [Gap]) -> Shortest {
-  var too_short = 0, enough = gaps.sum(gap => gap.seconds)
+  var too_short = 0, enough = gaps.sum(gap => max(gap.seconds, 0))
   while enough - too_short > 1 {
     middle = too_short + (enough - too_short) / 2
     if fits(stage_count, gaps, middle) { enough = middle } else { too_short = middle }

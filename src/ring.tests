@@ -21,10 +21,18 @@ test "one stage follows itself" {
   expect shortest_cycle(1, gaps_of([(0, 0, 7)])) == Shortest { cycle: 7, chain: [0] }
 }
 
+test "a negative gap doesn't make the cycle shorter than its stages" {
+  gaps = gaps_of([(2, 0, 10), (0, 1, 20), (1, 2, 5), (0, 2, -30)])
+  expect shortest_cycle(3, gaps) == Shortest { cycle: 35, chain: [1, 2, 0] }
+}
+
+type SignedSeconds = Int where -255 <= it <= 255
 type SmallStage = Int where 0 <= it < 5
 
 // The ends show that the cycle is enough, and the chain shows that no shorter one is.
-test "the shortest cycle comes with evidence both ways" (rows: List<(SmallStage, SmallStage, u8)>) {
+test "the shortest cycle comes with evidence both ways" (
+  rows: List<(SmallStage, SmallStage, SignedSeconds)>,
+) {
   var gaps = gaps_of([(4, 0, 1), (0, 1, 1), (1, 2, 1), (2, 3, 1), (3, 4, 1)])
   for (from, to, seconds) in rows { gaps.push(Gap { from, to, seconds }) }
 
