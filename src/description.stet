@@ -1,6 +1,6 @@
 // Reads a junction's description, which has one statement on each line. README.md has the format.
 import unicode
-import ./junction { Clearance, Junction, Kind, Movement, Seconds, Stage, max_number }
+import ./junction { Clearance, EarlyEnd, Junction, Kind, Movement, Seconds, Stage, max_number }
 
 // `line` is none if the mistake is in the description as a whole.
 pub data Mistake { line: Int?, message: Text }
@@ -27,6 +27,7 @@ pub fn read(text: Str) -> Junction {
 
   check_clearances(described)
   check_stages(described)
+  check_early_ends(described)
   described
 }
 
@@ -80,6 +81,31 @@ fn check_stages(described: Junction) {
   }
 }
 
+// These mistakes wait for the whole description, since the next stage may be below an `early` line.
+fn check_early_ends(described: Junction) {
+  var mistakes = List<Mistake>()
+  for index, stage in described.stages {
+    next = described.stages[described.stage_after(index)]
+    for movement, early in stage.early_ends {
+      if not next.allows(movement) { continue }
+      name = described.movements[movement].name
+      mistakes.push(Mistake {
+        line: early.line,
+        message: "{name} has to stay green, since the next stage, {next.name}, allows it too",
+      })
+    }
+
+    if stage.early_ends.size == stage.movements.size {
+      mistakes.push(Mistake {
+        line: stage.early_ends.map((_, early) => early.line).max(),
+        message: "every movement of stage {stage.name} ends early, so none lasts to its end",
+      })
+    }
+  }
+
+  if mistakes.min_by(mistake => mistake.line else 0) is some(first) { fail first }
+}
+
 // What the lines so far have said.
 type Draft {
   cycle: Seconds? = none,
@@ -102,7 +128,9 @@ fn Draft.add(edit self, statement: Str, line: Int) {
     "pedestrian" => @add_movement(:pedestrian, words, line)
     "clearance" => @add_clearance(words, line)
     "stage" => @add_stage(statement, line)
-    else => fail bad("expected cycle, vehicle, pedestrian, clearance or stage, not `{keyword}`")
+    "early" => @add_early_end(words, line)
+    else =>
+      fail bad("expected cycle, vehicle, pedestrian, clearance, stage or early, not `{keyword}`")
   }
 }
 
@@ -171,6 +199,22 @@ fn Draft.add_stage(edit self, statement: Str, line: Int) {
 
   if movements.is_empty() { fail bad("stage {name} allows no movement") }
   @stages[name] = Stage { name, movements, min_green, weight, line }
+}
+
+fn Draft.add_early_end(edit self, words: [Str], line: Int) {
+  usage = "expected `early MOVEMENT in STAGE by SECONDS`"
+  [_, name, "in", stage_name, "by", number] = words else fail bad(usage)
+  movement = @position(name)
+  edit stage = @stages.get(stage_name)
+    else fail bad("no stage named `{stage_name}` is declared above this line")
+  seconds = read_number("an early end", number, least: 1)
+
+  if not stage.allows(movement) { fail bad("stage {stage_name} doesn't allow {name}") }
+  if stage.early_ends.get(movement) is some(earlier) {
+    fail bad("the early end of {name} in {stage_name} is already given on line {earlier.line}")
+  }
+
+  stage.early_ends[movement] = EarlyEnd { seconds, line }
 }
 
 fn Draft.position(self, name: Str) -> Size {

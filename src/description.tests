@@ -50,7 +50,13 @@ test "reads every kind of statement" {
 // The table is checked against what was read, so nothing else would notice a misread clearance.
 test "reads back every number and line of a random junction" (seed: u32) {
   longest = each(15, 300, max_number)
-  sample = samples.draw(seed, most_stages: 12, most_movements: 14, longest: longest)
+  sample = samples.draw(
+    seed,
+    most_stages: 12,
+    most_movements: 14,
+    longest: longest,
+    may_end_early: each(false, true),
+  )
   expect read(sample.text) == sample.junction
 }
 
@@ -98,7 +104,7 @@ test mistake_in {
   "cycle 0"          => "1: the cycle has to be a whole number from 1 to 999999999, not `0`"
   "cycle 1.5"        => "1: the cycle has to be a whole number from 1 to 999999999, not `1.5`"
   "cycle 1000000000" => "1: the cycle has to be a whole number from 1 to 999999999, not `1000000000`"
-  "phase a"          => "1: expected cycle, vehicle, pedestrian, clearance or stage, not `phase`"
+  "phase a"          => "1: expected cycle, vehicle, pedestrian, clearance, stage or early, not `phase`"
 }
 
 test "a statement that's malformed gets its usage" {
@@ -140,6 +146,75 @@ test "a description that contradicts itself or leaves a gap is refused" {
     == "4: a and b conflict, so `clearance b -> a` is needed too"
   expect mistake_in(two_roads.replace(":", " weight 0:"))
     == "0: every weight is 0, so no stage can take spare seconds"
+}
+
+// The bus stays green from the last stage into the first.
+const three_stages = """
+  cycle 60
+  vehicle road min-green 7 warning 3
+  vehicle bus min-green 5 warning 3
+  vehicle side min-green 5 warning 3
+  pedestrian walk min-green 4 warning 8
+  stage one: road bus
+  stage two: side walk
+  stage three: bus walk
+  """
+
+fn early_mistake(lines: Str) -> Text { mistake_in("{three_stages}\n{lines}") }
+
+test early_mistake {
+  "early bus in one by 999999999"     => "none"
+  "early tram in one by 2"            => "9: no movement named `tram` is declared above this line"
+  "early bus in four by 2"            => "9: no stage named `four` is declared above this line"
+  "early bus in x by 2\nstage x: bus" => "9: no stage named `x` is declared above this line"
+  "early bus in two by 2"             => "9: stage two doesn't allow bus"
+  "early walk in two by 2"            => "9: walk has to stay green, since the next stage, three, allows it too"
+  "early bus in three by 2"           => "9: bus has to stay green, since the next stage, one, allows it too"
+}
+
+test "an early end's seconds are a whole number within the limits" {
+  word = each("0", "-1", "+1", "1.5", "1000000000", "two")
+  expect early_mistake("early bus in one by {word}")
+    == "9: an early end has to be a whole number from 1 to 999999999, not `{word}`"
+}
+
+test "an `early` line that's malformed gets its usage" {
+  rest = each(
+    "",
+    "bus",
+    "bus in",
+    "bus at one by 2",
+    "bus in one by",
+    "bus in one 2",
+    "bus in one for 2",
+    "bus in one by 2 s",
+  )
+  expect early_mistake("early {rest}") == "9: expected `early MOVEMENT in STAGE by SECONDS`"
+}
+
+test "a movement ends early once in a stage, and may do so in another too" {
+  expect early_mistake("early bus in one by 2\nearly bus in one by 2")
+    == "10: the early end of bus in one is already given on line 9"
+  expect early_mistake("early bus in one by 2\nstage four: side\nearly bus in three by 1") == "none"
+}
+
+test "the next stage may be declared below an `early` line" {
+  expect early_mistake("early bus in three by 2\nstage four: side") == "none"
+  expect early_mistake("early walk in three by 2\nstage four: walk")
+    == "9: walk has to stay green, since the next stage, four, allows it too"
+}
+
+test "a stage that follows itself has no early end" {
+  expect mistake_in("cycle 9\nvehicle a min-green 1 warning 3\nstage only: a\nearly a in only by 1")
+    == "4: a has to stay green, since the next stage, only, allows it too"
+}
+
+test "of the mistakes in early ends, the one on the earliest line is given" {
+  whole_stage = "early bus in one by 1\nearly road in one by 2"
+  shared = "early walk in two by 2"
+  expect early_mistake("{whole_stage}\n{shared}")
+    == "10: every movement of stage one ends early, so none lasts to its end"
+  expect early_mistake("{shared}\n{whole_stage}").starts_with("9: walk has to stay green")
 }
 
 test "damaged text is read or refused" (position: u8, inserted: Text) {

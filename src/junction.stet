@@ -16,9 +16,18 @@ pub data Movement { name: Text, kind: Kind, min_green: Seconds, warning: Seconds
 // Two movements conflict, and `from` has to be red for `seconds` before `to` turns green.
 pub data Clearance { from: Size, to: Size, seconds: Seconds, line: Int }
 
+// A movement's green ends this long before its stage does.
+pub data EarlyEnd { seconds: Seconds, line: Int }
+
 // All of a stage's movements are green together for at least `min_green`.
-pub data Stage { name: Text, movements: Set<Int>, min_green: Seconds, weight: Weight, line: Int }
-  where min_green >= 1
+pub data Stage {
+  name: Text,
+  movements: Set<Int>,
+  min_green: Seconds,
+  weight: Weight,
+  line: Int,
+  early_ends: Map<Int, EarlyEnd> = Map(),  // by movement, in the order written
+} where min_green >= 1
 
 pub fn Stage.allows(self, movement: Int) -> Bool { @movements.has(movement) }
 

@@ -311,7 +311,7 @@ test "input that can't be used is refused, with its place" with scenarios {
     expect run_command("") == refusal("standard input: there's no `cycle` line")
     expect run_command("", input: [0xff]) == refusal("standard input: the text isn't UTF-8")
     expect run_command("typo") == refusal(
-      "typo:2: expected cycle, vehicle, pedestrian, clearance or stage, not `stagee\\x1b[0m`"
+      "typo:2: expected cycle, vehicle, pedestrian, clearance, stage or early, not `stagee\\x1b[0m`"
     )
   })
 }
@@ -433,6 +433,27 @@ test "a CSV is refused just when it would repeat a heading" with scenarios {
         }
       }
     }
+  })
+}
+
+test "a movement that the next stage allows can't end early" with scenarios {
+  text = """
+    cycle 60
+    vehicle road min-green 7 warning 3
+    vehicle turn min-green 4 warning 3
+    vehicle side min-green 5 warning 3
+    clearance road <-> side 2
+    clearance turn <-> side 2
+    stage through: road
+    stage minor: side
+    stage turning: road turn
+    early road in turning by 2
+    """
+
+  with_tool(() => {
+    expect run_command("", input: text) == refusal(
+      "standard input:10: road has to stay green, since the next stage, through, allows it too"
+    )
   })
 }
 

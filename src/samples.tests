@@ -1,6 +1,6 @@
 // Draws random junctions for the other modules' tests.
 import random
-import ./junction { Clearance, Junction, Kind, Movement, Stage }
+import ./junction { Clearance, EarlyEnd, Junction, Kind, Movement, Stage }
 import ./plan
 
 // A description, and the junction that it's meant to describe. The two are written side by side,
@@ -8,7 +8,13 @@ import ./plan
 pub data Sample { text: Text, junction: Junction }
 
 // The junction is valid apart from its cycle of 1 s, and no time in it is above `longest`.
-pub fn draw(seed: u32, most_stages: Int, most_movements: Int, longest: Int) -> Sample {
+pub fn draw(
+  seed: u32,
+  most_stages: Int,
+  most_movements: Int,
+  longest: Int,
+  may_end_early: Bool = false,
+) -> Sample {
   var writer = Writer { rng: random.new(seed), longest }
   _ = writer.write("cycle 1")
 
@@ -32,10 +38,9 @@ pub fn draw(seed: u32, most_stages: Int, most_movements: Int, longest: Int) -> S
     writer.stage(index, allowed[index], least_weight: if index == weighted { 1 } else { 0 })
   })
 
-  Sample {
-    text: writer.lines.join("\n"),
-    junction: Junction { cycle: 1, movements, clearances, stages },
-  }
+  var junction = Junction { cycle: 1, movements, clearances, stages }
+  if may_end_early { writer.early_ends(edit junction) }
+  Sample { text: writer.lines.join("\n"), junction }
 }
 
 type Writer { rng: random.Rng, longest: Int, lines: List<Text> = [] }
@@ -80,6 +85,24 @@ fn Writer.stage(edit self, index: Int, movements: Set<Int>, least_weight: Int) -
   names = movements.map(m => "m{m}").join(" ")
   line = @write("stage s{index} weight {weight} min-green {min_green}: {names}")
   Stage { name: "s{index}", movements, min_green, weight, line }
+}
+
+// Ends most of the greens early that can be, with the lines in any order.
+fn Writer.early_ends(edit self, edit junction: Junction) {
+  var stopping = List<(Int, Int)>()
+  for index, stage in junction.stages {
+    next = junction.stages[(index + 1) % junction.stages.size]
+    for m in stage.movements.difference(next.movements) { stopping.push((index, m)) }
+  }
+
+  @rng.shuffle(edit stopping)
+  for (index, m) in stopping {
+    edit stage = junction.stages[index]
+    if stage.early_ends.size == stage.movements.size - 1 or @rng.below(4) == 0 { continue }
+    seconds = 1 + @rng.below(@longest)
+    line = @write("early m{m} in s{index} by {seconds}")
+    stage.early_ends[m] = EarlyEnd { seconds, line }
+  }
 }
 
 // Returns the junction with a cycle that has this many seconds to spare.
