@@ -31,6 +31,13 @@ pub data Stage {
 
 pub fn Stage.allows(self, movement: Int) -> Bool { @movements.has(movement) }
 
+// How long before the stage's end a movement's green ends, if the next stage doesn't allow it.
+pub fn Stage.early_seconds(self, movement: Int) -> Int {
+  claim result == if @early_ends.has(movement) { @early_ends[movement].seconds } else { 0 }
+
+  @early_ends.get(movement)?.seconds else 0
+}
+
 // The stages run in order, and the first follows the last.
 pub data Junction {
   cycle: Seconds,

@@ -44,23 +44,25 @@ pub spec fn never_green_together(junction: Junction, table: [Interval]) -> Bool 
   }
 }
 
-// A stage's movements are green throughout it, and throughout the change into it if the stage
-// before allows them too.
+// A stage's movements are green throughout the change into it if the stage before allows them too.
+// They're green throughout the stage, unless they're to end early and the next doesn't allow them.
 pub spec fn shared_stay_green(junction: Junction, table: [Interval]) -> Bool {
   every interval in table {
     count = junction.stages.size
     interval.stage < count and every movement in 0..junction.movements.size {
       previous = junction.stages[if interval.stage == 0 { count - 1 } else { interval.stage - 1 }]
+      next = junction.stages[if interval.stage + 1 < count { interval.stage + 1 } else { 0 }]
+      lasts = next.allows(movement) or not junction.stages[interval.stage].early_ends.has(movement)
       if junction.stages[interval.stage].allows(movement)
-          and (not interval.is_change or previous.allows(movement)) {
+          and (if interval.is_change { previous.allows(movement) } else { lasts }) {
         interval.shows(movement, :green)
       }
     }
   }
 }
 
-// The seconds from `start` up to `end`, in which all of a stage's movements are green. The change
-// into the next stage comes after them.
+// The seconds from `start`, when all of a stage's movements are green, up to the stage's `end`. The
+// change into the next stage comes after them.
 pub data Span { start: Int, end: Int }
 
 // The second at which the change that follows a stage is over.
@@ -68,12 +70,18 @@ pub spec fn next_start(junction: Junction, spans: [Span], stage: Int) -> Int {
   if stage + 1 < spans.size { spans[stage + 1].start } else { junction.cycle }
 }
 
-// Each stage has one span, which lasts its minimum, and they come in order from second 0.
+// Each stage has one span, and they come in order from second 0. A stage's minimum is over by the
+// end of its span, and by each of its early ends.
 pub spec fn spans_are_in_order(junction: Junction, spans: [Span]) -> Bool {
   spans.size == junction.stages.size
     and spans[0].start == 0
     and (every index, span in spans {
       span.start + junction.stages[index].min_green <= span.end <= junction.cycle
+    })
+    and (every index, span in spans {
+      every _, early in junction.stages[index].early_ends {
+        span.start + junction.stages[index].min_green <= span.end - early.seconds
+      }
     })
     and (every later in 0..spans.size {
       every earlier in 0..later { spans[earlier].end <= spans[later].start }
@@ -90,8 +98,9 @@ pub spec fn lights_follow_spans(junction: Junction, table: [Interval], spans: [S
   }
 }
 
-// In a stage's span, exactly its movements are green. In the change that follows, those that the
-// next stage allows too stay green, and none is green that the next stage doesn't allow.
+// In a stage's span, exactly its movements are green, each until its early end if it has one and
+// doesn't go on into the next stage. In the change that follows, those that the next stage allows
+// too stay green, and none is green that the next stage doesn't allow.
 pub spec fn has_right_greens(
   junction: Junction,
   spans: [Span],
@@ -104,7 +113,8 @@ pub spec fn has_right_greens(
     is_allowed = junction.stages[stage].allows(movement)
     is_next = junction.stages[if stage + 1 < spans.size { stage + 1 } else { 0 }].allows(movement)
     if spans[stage].start <= second < spans[stage].end {
-      is_green == is_allowed
+      green_end = spans[stage].end - junction.stages[stage].early_seconds(movement)
+      is_green == (is_allowed and (is_next or second < green_end))
     } else if spans[stage].end <= second < next_start(junction, spans, stage) {
       if is_green { is_next } else { not (is_allowed and is_next) }
     } else {
@@ -324,7 +334,10 @@ fn check_spans(junction: Junction, spans: [Span]) -> Bool {
   var reached = 0
   for index, span in spans {
     if span.start < reached or span.end > junction.cycle { return false }
-    if span.end - span.start < junction.stages[index].min_green { return false }
+    stage = junction.stages[index]
+    beyond_minimum = span.end - span.start - stage.min_green
+    if beyond_minimum < 0 { return false }
+    if stage.early_ends.any((_, early) => early.seconds > beyond_minimum) { return false }
     reached = span.end
   }
 
@@ -349,7 +362,8 @@ fn check_labels(junction: Junction, table: [Interval], spans: [Span]) -> Bool {
   })
 }
 
-// Only a stage's movements are green. During a change, those that the two stages share stay green.
+// Only a stage's movements are green, each until it's to end. During a change, those that the two
+// stages share stay green.
 fn check_lights(junction: Junction, table: [Interval], spans: [Span]) -> Bool {
   proved require spans_are_in_order(junction, spans), labels_follow_spans(junction, table, spans)
   claim if result { shared_stay_green(junction, table) }
@@ -358,10 +372,21 @@ fn check_lights(junction: Junction, table: [Interval], spans: [Span]) -> Bool {
   for interval in table {
     stage = junction.stages[interval.stage]
     previous = junction.stages[junction.stage_before(interval.stage)]
+    next = junction.stages[junction.stage_after(interval.stage)]
     for movement in 0..junction.movements.size {
-      may_wait = interval.is_change and not previous.allows(movement)
       is_green = interval.shows(movement, :green)
-      if is_green != stage.allows(movement) and (is_green or not may_wait) { return false }
+      is_right = if not stage.allows(movement) {
+        not is_green
+      } else if interval.is_change {
+        is_green or not previous.allows(movement)
+      } else if next.allows(movement) {
+        is_green
+      } else {
+        green_end = spans[interval.stage].end - stage.early_seconds(movement)
+        if is_green { interval.end <= green_end } else { green_end <= interval.start }
+      }
+
+      if not is_right { return false }
     }
   }
 

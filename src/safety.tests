@@ -121,3 +121,32 @@ test follows_three_stages {
   "001122", "GG....", "....GG", "..GG.." => false  // the same, with labels that hide it
   "012012", "G..G..", ".G..G.", "..G..G" => false  // twice around
 }
+
+fn with_early_end(seconds: Int) -> Junction {
+  description.read("{crossing}\nearly b in two by {seconds}")
+}
+
+fn ends_early(seconds: Int, a: Str, b: Str) -> Bool {
+  check_stages(with_early_end(seconds), table_of("000b111111aa", a, b, "GGGGGGGGGGGG"))
+}
+
+test ends_early {
+  2, "GGGw........", "....GGGGww.." => true
+  2, "GGGw......GG", "....GGGGww.." => true   // a begins as the stage ends
+  4, "GGGw........", "....GGww...." => true   // the stage's minimum is just over
+  2, "GGGw........", "....GGGGGGww" => false  // b lasts to the end
+  2, "GGGw........", "....GGGGGww." => false  // a second late
+  2, "GGGw........", "....GGGww..." => false  // a second too soon
+  2, "GGGw........", "....GGGG.G.." => false  // b is green again
+  2, "GGw.........", "....GGGGww.." => false  // a ends early too
+  2, "GGGw.....GGG", "....GGGGww.." => false  // a begins before the stage has ended
+  5, "GGGw........", "....Gww....." => false  // the stage's minimum isn't over
+}
+
+test "an early end can't hide inside an interval" {
+  b = each("....GGGGGww.", "....GGGww...")
+  var table = table_of("000b111111aa", "GGGw........", b, "GGGGGGGGGGGG")
+  table[7].end = 9
+  _ = table.remove(8)
+  expect not check_stages(with_early_end(2), table)
+}
