@@ -23,6 +23,20 @@ pub spec fn asked_seconds(junction: Junction, need: Need) -> Int {
     :clearance(at) => junction.clearances.get(at)?.seconds else 0
     :min_green(at) => junction.movements.get(at)?.min_green else 0
     :stage_green(at) => junction.stages.get(at)?.min_green else 0
+    :early_end(stage, movement) => early_seconds(junction, stage, movement)
+    :head_start(stage, movement) => -early_seconds(junction, stage, movement)
+  }
+}
+
+pub spec fn ends_early(junction: Junction, stage: Int, movement: Int) -> Bool {
+  0 <= stage < junction.stages.size and junction.stages[stage].early_ends.has(movement)
+}
+
+pub spec fn early_seconds(junction: Junction, stage: Int, movement: Int) -> Int {
+  if ends_early(junction, stage, movement) {
+    junction.stages[stage].early_ends[movement].seconds
+  } else {
+    0
   }
 }
 
@@ -32,17 +46,45 @@ pub spec fn is_allowed(junction: Junction, stage: Int, movement: Int) -> Bool {
     and junction.stages[stage].allows(movement)
 }
 
-// A movement's green ends when this stage does.
+// This is the last stage of one of a movement's greens.
 pub spec fn stops_after(junction: Junction, stage: Int, movement: Int) -> Bool {
   next = if stage + 1 < junction.stages.size { stage + 1 } else { 0 }
   is_allowed(junction, stage, movement) and not is_allowed(junction, next, movement)
 }
 
-// The need is a green that this movement has to show before this stage can end.
-pub spec fn is_last_green(junction: Junction, need: Need, movement: Int, stage: Int) -> Bool {
-  match need {
-    :min_green(at) => at == movement and stops_after(junction, stage, movement)
-    :stage_green(at) => at == stage and is_allowed(junction, stage, movement)
+// The needs are this stage's minimum, and perhaps an early end by which it has to be over.
+pub spec fn is_stage_green(junction: Junction, needs: [Need], stage: Int) -> Bool {
+  match needs {
+    [:stage_green(at)] => at == stage
+    [:stage_green(at), :early_end(ending, early)] =>
+      at == stage and ending == stage and ends_early(junction, stage, early)
+    else => false
+  }
+}
+
+// The needs are a green that this movement has to show before this stage can end, and perhaps an
+// early end that comes after that green.
+pub spec fn is_last_green(junction: Junction, needs: [Need], movement: Int, stage: Int) -> Bool {
+  match needs {
+    [:min_green(at)] => at == movement and stops_after(junction, stage, movement)
+    [:min_green(at), :early_end(ending, early)] => at == movement
+      and stops_after(junction, stage, movement)
+      and (ending == stage and early == movement and ends_early(junction, stage, movement))
+    else => is_stage_green(junction, needs, stage) and is_allowed(junction, stage, movement)
+  }
+}
+
+// The needs are the warning of a movement that stops after stage `from`, the wait that follows it,
+// and then a green of the movement that waits.
+pub spec fn follows_warning(junction: Junction, needs: [Need], from: Int, to: Int) -> Bool {
+  match needs {
+    [:warning(leaving), :red(entering), ..] => leaving == entering
+      and stops_after(junction, from, leaving)
+      and is_last_green(junction, needs[2..], entering, to)
+    [:warning(leaving), :clearance(at), ..] => at < junction.clearances.size
+      and junction.clearances[at].from == leaving
+      and stops_after(junction, from, leaving)
+      and is_last_green(junction, needs[2..], junction.clearances[at].to, to)
     else => false
   }
 }
@@ -55,16 +97,15 @@ pub spec fn is_asked_for(junction: Junction, link: Requirement) -> Bool {
     and to < junction.stages.size
     and link.gap.seconds == link.needs.sum(need => asked_seconds(junction, need))
     and match link.needs {
-      [:stage_green(stage)] => stage == to
-      [:min_green(entering)] =>
-        not is_allowed(junction, from, entering) and stops_after(junction, to, entering)
-      [:warning(leaving), :red(entering), green] => leaving == entering
-        and stops_after(junction, from, leaving)
-        and is_last_green(junction, green, entering, to)
-      [:warning(leaving), :clearance(at), green] => at < junction.clearances.size
-        and junction.clearances[at].from == leaving
-        and stops_after(junction, from, leaving)
-        and is_last_green(junction, green, junction.clearances[at].to, to)
+      [:stage_green(_), ..] => is_stage_green(junction, link.needs, to)
+      [:min_green(entering), ..] => not is_allowed(junction, from, entering)
+        and is_last_green(junction, link.needs, entering, to)
+      [:warning(leaving), ..] =>
+        not ends_early(junction, from, leaving) and follows_warning(junction, link.needs, from, to)
+      [:head_start(stage, early), :warning(leaving), ..] => (stage == from
+          and early == leaving
+          and ends_early(junction, from, leaving))
+        and follows_warning(junction, link.needs[1..], from, to)
       else => false
     }
 }
@@ -106,24 +147,55 @@ fn check_link(junction: Junction, link: Requirement) -> Bool {
   if max(from, to) >= junction.stages.size { return false }
   if link.gap.seconds != link.needs.sum(need => need.seconds(junction)) { return false }
 
+  early_ends = junction.stages[from].early_ends
   match link.needs {
-    [:stage_green(stage)] => stage == to
-    [:min_green(entering)] =>
-      not junction.stages[from].allows(entering) and stops(junction, to, entering)
-    [:warning(leaving), wait, green] => {
-      entering = match wait {
-        :red(at) if at == leaving => at
-        :clearance(at) if junction.clearances[at].from == leaving => junction.clearances[at].to
-        else => return false
-      }
+    [:stage_green(_), ..] => check_stage_green(junction, link.needs, to)
+    [:min_green(entering), ..] =>
+      not junction.stages[from].allows(entering) and check_green(junction, link.needs, entering, to)
+    [:warning(leaving), ..] =>
+      not early_ends.has(leaving) and check_wait(junction, link.needs, from, to)
+    [:head_start(stage, early), :warning(leaving), ..] => (stage == from
+        and early == leaving
+        and early_ends.has(leaving))
+      and check_wait(junction, link.needs[1..], from, to)
+    else => false
+  }
+}
 
-      stops(junction, from, leaving) and match green {
-        :min_green(at) => at == entering and stops(junction, to, entering)
-        :stage_green(at) =>
-          at == to and entering < junction.movements.size and junction.stages[to].allows(entering)
-        else => false
-      }
-    }
+fn check_wait(junction: Junction, needs: [Need], from: Size, to: Size) -> Bool {
+  claim if result { follows_warning(junction, needs, from, to) }
+
+  [:warning(leaving), wait, ..] = needs else return false
+  entering = match wait {
+    :red(at) if at == leaving => at
+    :clearance(at) if junction.clearances[at].from == leaving => junction.clearances[at].to
+    else => return false
+  }
+
+  stops(junction, from, leaving) and check_green(junction, needs[2..], entering, to)
+}
+
+fn check_green(junction: Junction, needs: [Need], movement: Size, stage: Size) -> Bool {
+  claim if result { is_last_green(junction, needs, movement, stage) }
+
+  match needs {
+    [:min_green(at)] => at == movement and stops(junction, stage, movement)
+    [:min_green(at), :early_end(ending, early)] => at == movement
+      and stops(junction, stage, movement)
+      and (ending == stage and early == movement and junction.stages[stage].early_ends.has(early))
+    else => check_stage_green(junction, needs, stage)
+      and movement < junction.movements.size
+      and junction.stages[stage].allows(movement)
+  }
+}
+
+fn check_stage_green(junction: Junction, needs: [Need], stage: Size) -> Bool {
+  claim if result { is_stage_green(junction, needs, stage) }
+
+  match needs {
+    [:stage_green(at)] => at == stage
+    [:stage_green(at), :early_end(ending, early)] =>
+      at == stage and ending == stage and junction.stages[stage].early_ends.has(early)
     else => false
   }
 }

@@ -40,6 +40,34 @@ test is_real {
   3, 0, 7, [:stage_green(0)]                              => false  // there's no such stage
 }
 
+// The bus ends 5 s early, and the turn lasts to the end of the same stage.
+fn is_real_if_early(from: Size, to: Size, seconds: Int, needs: [Need]) -> Bool {
+  junction = description.read("{three_stages}\nearly bus in two by 5")
+  check_link(junction, link_of(from, to, seconds, needs))
+}
+
+test is_real_if_early {
+  2, 1, 25, [:min_green(0), :early_end(1, 0)]                                => true
+  0, 1, 6, [:stage_green(1), :early_end(1, 0)]                               => true
+  1, 2, 11, [:head_start(1, 0), :warning(0), :clearance(0), :stage_green(2)] => true
+  1, 1, 24, [:head_start(1, 0), :warning(0), :red(0), :min_green(0), :early_end(1, 0)] => true
+}
+
+test "a link can't leave out a head start, or count an early end that isn't its own" {
+  expect not is_real_if_early(1, 2, 16, [:warning(0), :clearance(0), :stage_green(2)])
+  expect not is_real_if_early(1, 1, 3, [:head_start(1, 0), :warning(1), :red(1), :min_green(1)])
+  expect not is_real_if_early(1, 2, 16, [
+    :head_start(0, 0),
+    :warning(0),
+    :clearance(0),
+    :stage_green(2),
+  ])
+  expect not is_real_if_early(0, 1, 10, [:min_green(1), :early_end(1, 0)])
+  expect not is_real_if_early(2, 0, 12, [:stage_green(0), :early_end(1, 0)])
+  expect not is_real_if_early(0, 1, 1, [:stage_green(1), :early_end(1, 1)])
+  expect not is_real_if_early(2, 1, 30, [:min_green(0), :early_end(1, 0), :early_end(1, 0)])
+}
+
 test "a chain has to close, and to be too long for a cycle that's a second shorter" {
   junction = description.read(three_stages)
   to_walk = link_of(1, 2, 16, [:warning(0), :clearance(0), :stage_green(2)])

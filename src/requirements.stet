@@ -3,26 +3,30 @@
 // When a stage ends, so does the green of each of its movements that the next stage doesn't allow.
 // The next stage's movements turn green one by one, each as soon as it may. So the stages' ends
 // decide every light, and they're all that has to be chosen.
-import ./junction { Junction, Seconds }
+import ./junction { Junction }
 import ./ring { Gap }
 
-// One time that has to pass. Each case holds a position in one of the Junction's lists.
+// One time that has to pass. Each case holds positions in the Junction's lists.
 pub type Need =
   | warning(movement: Size)
   | red(movement: Size)  // between a movement's warning and its own next green
   | clearance(clearance: Size)
   | min_green(movement: Size)
   | stage_green(stage: Size)
+  | early_end(stage: Size, movement: Size)   // from the end of a green to the end of its stage
+  | head_start(stage: Size, movement: Size)  // the same seconds backward, to where a warning begins
 
 const min_red = 1
 
-pub fn Need.seconds(self, junction: Junction) -> Seconds {
+pub fn Need.seconds(self, junction: Junction) -> Int {
   match self {
     :warning(movement) => junction.movements[movement].warning
     :red(_) => min_red
     :clearance(clearance) => junction.clearances[clearance].seconds
     :min_green(movement) => junction.movements[movement].min_green
     :stage_green(stage) => junction.stages[stage].min_green
+    :early_end(stage, movement) => junction.stages[stage].early_seconds(movement)
+    :head_start(stage, movement) => -junction.stages[stage].early_seconds(movement)
   }
 }
 

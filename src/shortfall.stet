@@ -7,7 +7,7 @@ import ./requirements { Need }
 pub fn explain(junction: Junction, too_short: TooShort) -> Text {
   var rows: List<List<Text>> = [["Seconds", "Line", "Requirement", "Then ends"]]
   for requirement in too_short.chain {
-    needs = requirement.needs.filter(need => need.seconds(junction) > 0)
+    needs = requirement.needs.filter(need => need.seconds(junction) != 0)
     for index, need in needs {
       (line, words) = describe(junction, need)
       var row: List<Text> = ["{need.seconds(junction)}", "{line}", words]
@@ -38,6 +38,8 @@ fn describe(junction: Junction, need: Need) -> (Int, Text) {
     :min_green(at) => (movements[at].line, "minimum green of {movements[at].name}")
     :stage_green(at) =>
       (junction.stages[at].line, "minimum green of stage {junction.stages[at].name}")
+    :early_end(stage, at) | :head_start(stage, at) =>
+      (junction.stages[stage].early_ends[at].line, "early end of {movements[at].name}")
     :clearance(at) => {
       clearance = junction.clearances[at]
       (

@@ -162,7 +162,7 @@ proof fn last_green_fits(
   wait: Int,
 ) {
   require is_timed(junction, table, spans), 0 <= from < spans.size, 0 <= to < spans.size
-  require is_last_green(junction, green, movement, to), wait >= 0
+  require is_last_green(junction, [green], movement, to), wait >= 0
   require is_held(junction, table, movement, spans[from].end, wait)
   claim wait + asked_seconds(junction, green) <= time_between(junction, spans, from, to)
 
