@@ -1,6 +1,7 @@
 // Compares the compiler with a model: a controller that steps through the stages a second at a
 // time, and a search that tries every length for every stage. The model calls none of the
 // compiler's code.
+import ./junction { Stage }
 import ./samples { shortest_cycle }
 import ./timetable { Light }
 
@@ -14,17 +15,18 @@ fn run_controller(junction: Junction, lengths: [Int]) -> List<List<Light>>? {
   // The first lap starts from a junction that's all red, so it isn't judged.
   for lap in 0..3 {
     for index, stage in junction.stages {
-      for m, movement in junction.movements {
-        is_ending = green_for[m] > 0 and not stage.movements.has(m)
-        if is_ending and lap > 0 and green_for[m] < movement.min_green { return none }
-
-        if is_ending { green_for[m] = 0 }
-      }
-
       var all_green_for = 0
-      for _ in 0..lengths[index] {
+      for seconds_left in reverse 1..=lengths[index] {
+        for m, movement in junction.movements {
+          is_ending = green_for[m] > 0 and not may_show(stage, m, seconds_left)
+          if is_ending and lap > 0 and green_for[m] < movement.min_green { return none }
+
+          if is_ending { green_for[m] = 0 }
+        }
+
         lights = List.filled_by(count, m => {
-          if stage.movements.has(m) and (green_for[m] > 0 or may_start(junction, stopped_for, m)) {
+          if may_show(stage, m, seconds_left)
+              and (green_for[m] > 0 or may_start(junction, stopped_for, m)) {
             Light.green
           } else if stopped_for[m] < junction.movements[m].warning {
             Light.warning
@@ -50,6 +52,12 @@ fn run_controller(junction: Junction, lengths: [Int]) -> List<List<Light>>? {
   seconds[origin..] + seconds[..origin]
 }
 
+// Whether a stage that has this long to run still lets a movement be green.
+fn may_show(stage: Stage, m: Int, seconds_left: Int) -> Bool {
+  has_ended = stage.early_ends.get(m) is some(early) and seconds_left <= early.seconds
+  stage.movements.has(m) and not has_ended
+}
+
 fn may_start(junction: Junction, stopped_for: [Int], m: Int) -> Bool {
   stopped_for[m] > junction.movements[m].warning and junction.clearances.all(c => {
     c.to != m or stopped_for[c.from] >= junction.movements[c.from].warning + c.seconds
@@ -70,9 +78,15 @@ fn any_lengths_work(junction: Junction, chosen: [Int], remaining: Int) -> Bool {
 }
 
 test "the table is what a controller would show" (seed: u32, spare: u8) {
+  may_end_early = each(false, true)
   for variant in 0..10 {
-    drawn =
-      samples.draw(seed +% u32(variant), most_stages: 7, most_movements: 8, longest: 15).junction
+    drawn = samples.draw(
+      seed +% u32(variant),
+      most_stages: 7,
+      most_movements: 8,
+      longest: 15,
+      may_end_early: may_end_early,
+    ).junction
     junction = samples.with_spare(drawn, spare % 30 * (variant % 2))
     timing = compile(junction)
     expect timing.plan.needed.sum() == shortest_cycle(drawn)
@@ -83,14 +97,26 @@ test "the table is what a controller would show" (seed: u32, spare: u8) {
 }
 
 test "no lengths work in a cycle that's called too short" (seed: u32) {
-  junction = samples.draw(seed, most_stages: 4, most_movements: 5, longest: 5).junction
+  junction = samples.draw(
+    seed,
+    most_stages: 4,
+    most_movements: 5,
+    longest: 5,
+    may_end_early: each(false, true),
+  ).junction
   shortest = shortest_cycle(junction)
   expect any_lengths_work(junction, [], shortest)
   expect not any_lengths_work(junction, [], shortest - 1)
 }
 
 test "a stage of weight 0 has no second that a stage with a weight could take" (seed: u32) {
-  drawn = samples.draw(seed, most_stages: 7, most_movements: 8, longest: 15).junction
+  drawn = samples.draw(
+    seed,
+    most_stages: 7,
+    most_movements: 8,
+    longest: 15,
+    may_end_early: each(false, true),
+  ).junction
   junction = samples.with_spare(drawn, 0)
   lengths = compile(junction).plan.lengths()
   for from, giver in junction.stages {
@@ -115,11 +141,17 @@ fn needs_by_itself(junction: Junction, stage: Int, ample: Int) -> Int {
 // Here the shared greens and the clearances overlap in any way.
 test "beyond its own needs, a stage is only a second ahead of another if it must be" (seed: u32) {
   longest = 6
-  drawn = samples.draw(seed, most_stages: 6, most_movements: 5, longest: longest).junction
+  drawn = samples.draw(
+    seed,
+    most_stages: 6,
+    most_movements: 5,
+    longest: longest,
+    may_end_early: each(false, true),
+  ).junction
   junction = samples.with_spare(drawn, 0)
   needed = compile(junction).plan.needed
   further = List.filled_by(needed.size, stage => {
-    needed[stage] - needs_by_itself(junction, stage, ample: 3 * longest)
+    needed[stage] - needs_by_itself(junction, stage, ample: 5 * longest)
   })
 
   for from, giver in junction.stages {
@@ -136,7 +168,13 @@ test "beyond its own needs, a stage is only a second ahead of another if it must
 }
 
 test "the requirements that are blamed add up to the shortest cycle" (seed: u32) {
-  junction = samples.draw(seed, most_stages: 7, most_movements: 8, longest: 15).junction
+  junction = samples.draw(
+    seed,
+    most_stages: 7,
+    most_movements: 8,
+    longest: 15,
+    may_end_early: each(false, true),
+  ).junction
   _ = compile(junction) catch too_short {
     chain = too_short.chain
     for at, link in chain { expect link.gap.to == chain[(at + 1) % chain.size].gap.from }
@@ -154,7 +192,13 @@ test "a large junction gets a table in its shortest cycle, and none in less" (
   spare: u16,
 ) {
   longest = each(3, 60, 10_000_000)
-  drawn = samples.draw(seed, most_stages: 16, most_movements: 16, longest: longest).junction
+  drawn = samples.draw(
+    seed,
+    most_stages: 16,
+    most_movements: 16,
+    longest: longest,
+    may_end_early: each(false, true),
+  ).junction
   shortest = shortest_cycle(drawn)
   expect compile(Junction { ..drawn, cycle: shortest }).plan.spare.all(share => share == 0)
   expect compile(Junction { ..drawn, cycle: shortest + spare }).plan.spare.sum() == spare

@@ -436,6 +436,83 @@ test "a CSV is refused just when it would repeat a heading" with scenarios {
   })
 }
 
+test "an early end leaves the movement's other green alone" with scenarios {
+  text = """
+    cycle 28
+    vehicle road min-green 4 warning 2
+    vehicle bus min-green 2 warning 1
+    vehicle side min-green 3 warning 2
+    pedestrian walk min-green 2 warning 3
+    clearance road <-> side 1
+    clearance road <-> walk 1
+    clearance bus <-> walk 1
+    clearance side <-> walk 1
+    stage one: road bus
+    stage two: walk
+    stage three min-green 2: side bus
+    stage four: side
+    early bus in three by 2
+    """
+
+  expected = csv_of("second,stage,road,bus,side,walk", [
+    (6, "one,GREEN,GREEN,red,red"),
+    (1, "to two,amber,amber,red,red"),
+    (1, "to two,amber,red,red,red"),
+    (1, "to two,red,red,red,red"),
+    (4, "two,red,red,red,GREEN"),
+    (3, "to three,red,red,red,flash"),
+    (1, "to three,red,red,red,red"),
+    (4, "three,red,GREEN,GREEN,red"),
+    (1, "three,red,amber,GREEN,red"),
+    (1, "three,red,red,GREEN,red"),
+    (2, "four,red,red,GREEN,red"),
+    (2, "to one,red,GREEN,amber,red"),
+    (1, "to one,red,GREEN,red,red"),
+  ])
+
+  with_tool(() => {
+    expect run_command("--csv", input: text) == CommandResult { stdout: expected }
+  })
+}
+
+// A junction in which the walk takes 5 s longer to clear than the side road. `early` is line 9.
+fn side_road(cycle: Int, early: Str, side_green: Int = 5) -> Text {
+  """
+    cycle {cycle}
+    vehicle road min-green 7 warning 3
+    vehicle side min-green {side_green} warning 3
+    pedestrian walk min-green 4 warning 8
+    clearance road <-> side 2
+    clearance road <-> walk 2
+    stage main: road
+    stage minor: side walk
+    {early}
+    """
+}
+
+test "an early end isn't trimmed to fit the cycle" with scenarios {
+  explanation = """
+    stages: standard input: a cycle of 30 s is too short, and 31 s is the least that works
+
+    The longest chain of requirements that have to follow one another is:
+    Seconds  Line  Requirement             Then ends
+          3     2  warning of road
+          2     6  clearance road -> walk
+          4     4  minimum green of walk
+         10     9  early end of walk       stage minor
+          3     3  warning of side
+          2     5  clearance side -> road
+          7     2  minimum green of road   stage main
+         31        in all, in one cycle
+
+    """
+
+  with_tool(() => {
+    expect run_command("", input: side_road(30, "early walk in minor by 10"))
+      == CommandResult { exit_code: 1, stderr: explanation }
+  })
+}
+
 test "a movement that the next stage allows can't end early" with scenarios {
   text = """
     cycle 60

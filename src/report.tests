@@ -3,7 +3,13 @@ import ./compiler
 import ./samples
 
 fn timed(seed: u32, spare: Int, longest: Int) -> (Junction, Timing) {
-  drawn = samples.draw(seed, most_stages: 7, most_movements: 8, longest: longest).junction
+  drawn = samples.draw(
+    seed,
+    most_stages: 7,
+    most_movements: 8,
+    longest: longest,
+    may_end_early: each(false, true),
+  ).junction
   junction = samples.with_spare(drawn, spare)
   (junction, compiler.compile(junction))
 }

@@ -1,8 +1,9 @@
 // Turns a junction's minimum greens, warnings and clearances into gaps between the ends of stages.
 //
-// When a stage ends, so does the green of each of its movements that the next stage doesn't allow.
-// The next stage's movements turn green one by one, each as soon as it may. So the stages' ends
-// decide every light, and they're all that has to be chosen.
+// When a stage ends, so does the green of each of its movements that the next stage doesn't allow,
+// or a fixed time before that if it ends early. The next stage's movements turn green one by one,
+// each as soon as it may. So the stages' ends decide every light, and they're all that has to be
+// chosen.
 import ./junction { Junction }
 import ./ring { Gap }
 
@@ -64,13 +65,19 @@ fn waits(junction: Junction, movement: Size, first: Size) -> List<Wait> {
   var found: List<Wait> = [Wait { after: junction.stage_before(first), needs: [] }]
   for index, clearance in junction.clearances {
     if clearance.to != movement { continue }
-    after = latest_stage(junction, clearance.from, before: first)
-    found.push(Wait { after, needs: [:warning(clearance.from), :clearance(index)] })
+    found.push(wait_for(junction, clearance.from, :clearance(index), before: first))
   }
 
-  after = latest_stage(junction, movement, before: first)
-  found.push(Wait { after, needs: [:warning(movement), :red(movement)] })
+  found.push(wait_for(junction, movement, :red(movement), before: first))
   found
+}
+
+// Returns the wait for a movement's latest warning, and for the red that has to follow it.
+fn wait_for(junction: Junction, leaving: Size, red: Need, before: Size) -> Wait {
+  after = latest_stage(junction, leaving, before)
+  var needs: List<Need> = [:warning(leaving), red]
+  if junction.stages[after].early_ends.has(leaving) { needs.insert(0, :head_start(after, leaving)) }
+  Wait { after, needs }
 }
 
 fn latest_stage(junction: Junction, movement: Size, before: Size) -> Size {
@@ -87,25 +94,48 @@ pub data Requirement { gap: Gap, needs: List<Need> }
 pub fn of(junction: Junction) -> List<Requirement> {
   var longest = Map<(Size, Size), Requirement>()
   for run in runs(junction) {
+    own_green = movement_minimum(junction, run)
+    stage_green = stage_minimum(junction, run.first)
     for wait in run.waits {
-      keep_longest(edit longest, then(junction, wait, :min_green(run.movement), run.last))
-      keep_longest(edit longest, then(junction, wait, :stage_green(run.first), run.first))
+      keep_longest(edit longest, then(junction, wait, own_green, run.last))
+      keep_longest(edit longest, then(junction, wait, stage_green, run.first))
     }
   }
 
   // A stage takes its time even if no movement begins in it.
   for stage in 0..junction.stages.size {
     no_wait = Wait { after: junction.stage_before(stage), needs: [] }
-    keep_longest(edit longest, then(junction, no_wait, :stage_green(stage), stage))
+    keep_longest(edit longest, then(junction, no_wait, stage_minimum(junction, stage), stage))
   }
 
   longest.values().sorted_by(requirement => requirement.gap.to)
 }
 
+// A movement's minimum green is over by its own early end.
+fn movement_minimum(junction: Junction, run: Run) -> List<Need> {
+  var needs: List<Need> = [:min_green(run.movement)]
+  if junction.stages[run.last].early_ends.has(run.movement) {
+    needs.push(:early_end(run.last, run.movement))
+  }
+
+  needs
+}
+
+// A stage's minimum green is over by its first early end.
+fn stage_minimum(junction: Junction, stage: Size) -> List<Need> {
+  var needs: List<Need> = [:stage_green(stage)]
+  early_ends = junction.stages[stage].early_ends
+  if early_ends.keys().min_by(movement => -early_ends[movement].seconds) is some(first) {
+    needs.push(:early_end(stage, first))
+  }
+
+  needs
+}
+
 // Requires a wait, and then a green, before stage `to` ends.
-fn then(junction: Junction, wait: Wait, green: Need, to: Size) -> Requirement {
-  seconds = wait.seconds(junction) + green.seconds(junction)
-  Requirement { gap: Gap { from: wait.after, to, seconds }, needs: wait.needs + [green] }
+fn then(junction: Junction, wait: Wait, green: [Need], to: Size) -> Requirement {
+  seconds = wait.seconds(junction) + green.sum(need => need.seconds(junction))
+  Requirement { gap: Gap { from: wait.after, to, seconds }, needs: wait.needs + green }
 }
 
 fn keep_longest(edit longest: Map<(Size, Size), Requirement>, take requirement: Requirement) {

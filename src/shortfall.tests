@@ -76,6 +76,60 @@ test "overlapping greens can chain through two cycles" {
       """
 }
 
+test "an early end lengthens the chain before its stage ends, and shortens it afterward" {
+  expect explanation("""
+    cycle 25
+    vehicle road min-green 7 warning 3
+    vehicle side min-green 5 warning 3
+    pedestrian walk min-green 4 warning 8
+    clearance road <-> side 2
+    clearance road <-> walk 2
+    stage main: road
+    stage minor: side walk
+    early walk in minor by 3
+    """)
+    == """
+      a cycle of 25 s is too short, and 26 s is the least that works
+
+      The longest chain of requirements that have to follow one another is:
+      Seconds  Line  Requirement             Then ends
+            3     2  warning of road
+            2     6  clearance road -> walk
+            4     4  minimum green of walk
+            3     9  early end of walk       stage minor
+           -3     9  early end of walk
+            8     4  warning of walk
+            2     6  clearance walk -> road
+            7     2  minimum green of road   stage main
+           26        in all, in one cycle
+      """
+}
+
+test "a stage's minimum comes before its first early end" {
+  expect explanation("""
+    cycle 13
+    vehicle a min-green 1 warning 0
+    vehicle b min-green 1 warning 0
+    vehicle c min-green 1 warning 0
+    vehicle d min-green 1 warning 0
+    stage one min-green 9: a b c d
+    stage two: a
+    early b in one by 2
+    early d in one by 4
+    early c in one by 4
+    """)
+    == """
+      a cycle of 13 s is too short, and 14 s is the least that works
+
+      The longest chain of requirements that have to follow one another is:
+      Seconds  Line  Requirement                 Then ends
+            1     7  minimum green of stage two  stage two
+            9     6  minimum green of stage one
+            4     9  early end of d              stage one
+           14        in all, in one cycle
+      """
+}
+
 // Whether a line of a description asks for these seconds, for the reason that's given.
 fn asks_for(line: Str, reason: [Str], seconds: Int) -> Bool {
   words = line.split(':').first()?.words().list() else return false
@@ -86,6 +140,8 @@ fn asks_for(line: Str, reason: [Str], seconds: Int) -> Bool {
     ["minimum", "green", "of", name] => words[1..4] == [name, "min-green", "{seconds}"]
     ["minimum", "green", "of", "stage", name] =>
       is_stage and words[1] == name and words[4..] == ["min-green", "{seconds}"]
+    ["early", "end", "of", name] =>
+      words[..2] == ["early", name] and words[4..] == ["by", "{seconds.abs()}"]
     ["clearance", from, "->", to] => words == ["clearance", from, "->", to, "{seconds}"]
       or words == ["clearance", from, "<->", to, "{seconds}"]
       or words == ["clearance", to, "<->", from, "{seconds}"]
@@ -95,9 +151,18 @@ fn asks_for(line: Str, reason: [Str], seconds: Int) -> Bool {
 
 fn number(word: Str) -> Int { word.to_int() else panic("the column holds numbers") }
 
+// Whether a row is an early end that lengthens the chain.
+fn is_early_end(words: [Str]) -> Bool { words[2] == "early" and number(words[0]) > 0 }
+
 // This looks only at the two texts, as an engineer would.
 test "each row quotes its line of the description, and the rows add up" (seed: u32) {
-  sample = samples.draw(seed, most_stages: 9, most_movements: 12, longest: each(4, 15, 300))
+  sample = samples.draw(
+    seed,
+    most_stages: 9,
+    most_movements: 12,
+    longest: each(4, 15, 300),
+    may_end_early: each(false, true),
+  )
   shortest = samples.shortest_cycle(sample.junction)
   if shortest == 1 { return }
 
@@ -109,13 +174,17 @@ test "each row quotes its line of the description, and the rows add up" (seed: u
 
   ends_column = lines[3].find_bytes("Then ends") else panic("the table has a heading")
   var total = 0, ended = List<Int>()
-  for row in lines[4..lines.size - 1] {
-    words = row.first_bytes(ends_column).words().list()
+  rows = lines[4..].map(row => row.first_bytes(ends_column).words().list())
+  for at, row in lines[4..lines.size - 1] {
+    words = rows[at]
     expect asks_for(text.lines()[number(words[1]) - 1], words[2..], number(words[0]))
     total += number(words[0])
 
-    // Each link of the chain finishes with a green, and its stage ends when that does.
-    expect (row.size > ends_column) == (words[2] == "minimum")
+    // Each link of the chain finishes with a green and any early end, and then its stage ends.
+    is_green = words[2] == "minimum"
+    expect (row.size > ends_column)
+      == (is_early_end(words) or (is_green and not is_early_end(rows[at + 1])))
+    if is_early_end(words) { expect rows[at - 1][2] == "minimum" }
     if row.size > ends_column {
       stage = number(row[ends_column..].trim_prefix("stage s"))
       green = words[words.size - 1]

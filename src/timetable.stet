@@ -71,7 +71,8 @@ fn Layout.add(edit self, junction: Junction, run: Run) {
   }
 
   @stages[run.first].all_green = max(@stages[run.first].all_green, start)
-  seconds = @since(start, @stages[run.last].end)
+  end = @stages[run.last].end - junction.stages[run.last].early_seconds(run.movement)
+  seconds = @since(start, end)
   warning = junction.movements[run.movement].warning
   @greens[run.movement].push(Green { start, seconds, warning })
 }
@@ -79,12 +80,13 @@ fn Layout.add(edit self, junction: Junction, run: Run) {
 // Returns the seconds from one moment until the cycle next reaches another.
 fn Layout.since(self, from: Int, to: Int) -> Int { (to - from).floor_mod(@cycle) }
 
-// Returns each moment at which a stage or a light changes. A green only ends where a stage does.
+// Returns each moment at which a stage or a light changes.
 fn Layout.moments(self) -> List<Int> {
   var moments = @stages.map(times => times.end)
   for greens in @greens {
     for green in greens {
       moments.push(green.start)
+      moments.push(green.start + green.seconds)
       moments.push(green.start + green.seconds + green.warning)
     }
   }
