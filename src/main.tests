@@ -490,6 +490,44 @@ fn side_road(cycle: Int, early: Str, side_green: Int = 5) -> Text {
     """
 }
 
+test "the review lists an early end, and its stage keeps its name" with scenarios {
+  review = """
+    Cycle of 40 s: 26 s needed, 14 s spare
+
+    Stages, each with the change that leads into it
+    Stage  Weight  Needed  Spare  Length
+    main        1      14      7      21
+    minor       1      12      7      19
+
+    Early ends
+    Movement  Stage  Seconds
+    walk      minor        3
+
+    Intervals
+    Start  End  Seconds  Stage     road   side   walk
+        0   14       14  main      GREEN  red    red
+       14   17        3  to minor  amber  red    red
+       17   19        2  to minor  red    red    red
+       19   30       11  minor     red    GREEN  GREEN
+       30   33        3  minor     red    GREEN  flash
+       33   36        3  to main   red    amber  flash
+       36   38        2  to main   red    red    flash
+       38   40        2  to main   red    red    red
+
+    Second by second: G is green, a is amber, f is flashing and . is red
+          0         10        20        30
+    road  GGGGGGGGGGGGGGaaa.......................
+    side  ...................GGGGGGGGGGGGGGaaa....
+    walk  ...................GGGGGGGGGGGffffffff..
+
+    """
+
+  with_tool(() => {
+    expect run_command("", input: side_road(40, "early walk in minor by 3"))
+      == CommandResult { stdout: review }
+  })
+}
+
 test "an early end isn't trimmed to fit the cycle" with scenarios {
   explanation = """
     stages: standard input: a cycle of 30 s is too short, and 31 s is the least that works

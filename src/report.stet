@@ -16,6 +16,10 @@ pub fn review(junction: Junction, timing: Timing, add: fn([u8]) fails io.Error) 
   needed = timing.plan.needed.sum()
   add("Cycle of {junction.cycle} s: {needed} s needed, {timing.plan.spare.sum()} s spare\n")
   add("\n{stage_table(junction, timing)}")
+  if junction.stages.any(stage => not stage.early_ends.is_empty()) {
+    add("\n{early_end_table(junction)}")
+  }
+
   add("\n{interval_table(junction, timing.table)}")
   pairs = assumed_compatible(junction)
   if not pairs.is_empty() { add("\nCheck {what_to_check}\n{pairs}\n") }
@@ -67,6 +71,19 @@ fn stage_table(junction: Junction, timing: Timing) -> Text {
 
   "Stages, each with the change that leads into it\n"
     + unicode.format_table(rows, [:left, :right, :right, :right, :right])
+}
+
+fn early_end_table(junction: Junction) -> Text {
+  var by_line = List<(Int, List<Text>)>()
+  for stage in junction.stages {
+    for movement, early in stage.early_ends {
+      by_line.push((early.line, [junction.movements[movement].name, stage.name, "{early.seconds}"]))
+    }
+  }
+
+  var rows: List<List<Text>> = [["Movement", "Stage", "Seconds"]]
+  for (_, row) in by_line.sorted_by(((line, _)) => line) { rows.push(row) }
+  "Early ends\n" + unicode.format_table(rows, [:left, :left, :right])
 }
 
 fn interval_table(junction: Junction, table: [Interval]) -> Text {

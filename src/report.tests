@@ -77,10 +77,30 @@ test "the review's totals, stages and intervals are the timing's" (seed: u32, sp
   })
 
   names = junction.movements.map(movement => movement.name).join(" ")
-  expect single_spaced(printed[2][1]) == "Start End Seconds Stage {names}"
-  expect printed[2][2..].map(single_spaced) == timing.table.map(row => {
+  intervals = printed[if junction.stages.all(stage => stage.early_ends.is_empty()) { 2 } else { 3 }]
+  expect single_spaced(intervals[1]) == "Start End Seconds Stage {names}"
+  expect intervals[2..].map(single_spaced) == timing.table.map(row => {
     "{row.start} {row.end} {row.end - row.start} {cells_of(junction, row).join(" ")}"
   })
+}
+
+test "the review has a row for each `early` line, in the order written" (seed: u32) {
+  sample = samples.draw(seed, most_stages: 7, most_movements: 8, longest: 15, may_end_early: true)
+  junction = samples.with_spare(sample.junction, each(0, 50))
+  printed = paragraphs(junction, compiler.compile(junction))
+
+  var expected: List<Text> = ["Early ends", "Movement Stage Seconds"]
+  for line in sample.text.lines() {
+    if line.words().list() is ["early", movement, "in", stage, "by", seconds] {
+      expected.push("{movement} {stage} {seconds}")
+    }
+  }
+
+  if expected.size == 2 {
+    expect printed[2][0] == "Intervals"
+  } else {
+    expect printed[2].map(single_spaced) == expected
+  }
 }
 
 test "the chart shows each second's lights, through the whole cycle" (seed: u32, spare: u8) {
