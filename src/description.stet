@@ -1,5 +1,6 @@
 // Reads a junction's description, which has one statement on each line. README.md has the format.
 import unicode
+import ./early_ends
 import ./junction { Clearance, EarlyEnd, Junction, Kind, Movement, Seconds, Stage, max_number }
 
 // `line` is none if the mistake is in the description as a whole.
@@ -18,7 +19,7 @@ pub fn read(text: Str) -> Junction {
     fail Mistake { line: none, message: "there's no `stage` line" }
   }
 
-  described = Junction {
+  var described = Junction {
     cycle,
     movements: draft.movements.values(),
     clearances: draft.clearances.values(),
@@ -28,6 +29,7 @@ pub fn read(text: Str) -> Junction {
   check_clearances(described)
   check_stages(described)
   check_early_ends(described)
+  early_ends.work_out(edit described)
   described
 }
 
@@ -202,19 +204,24 @@ fn Draft.add_stage(edit self, statement: Str, line: Int) {
 }
 
 fn Draft.add_early_end(edit self, words: [Str], line: Int) {
-  usage = "expected `early MOVEMENT in STAGE by SECONDS`"
-  [_, name, "in", stage_name, "by", number] = words else fail bad(usage)
+  usage = "expected `early MOVEMENT in STAGE [by SECONDS]`"
+  [_, name, "in", stage_name, ..] = words else fail bad(usage)
+  if words[4..] is not [] | ["by", _] { fail bad(usage) }
+
   movement = @position(name)
   edit stage = @stages.get(stage_name)
     else fail bad("no stage named `{stage_name}` is declared above this line")
-  seconds = read_number("an early end", number, least: 1)
+
+  // Without `by`, the seconds are filled in once the whole description has been read.
+  given = words.get(5)
+  seconds = if given is some(number) { read_number("an early end", number, least: 1) } else { 0 }
 
   if not stage.allows(movement) { fail bad("stage {stage_name} doesn't allow {name}") }
   if stage.early_ends.get(movement) is some(earlier) {
     fail bad("the early end of {name} in {stage_name} is already given on line {earlier.line}")
   }
 
-  stage.early_ends[movement] = EarlyEnd { seconds, line }
+  stage.early_ends[movement] = EarlyEnd { seconds, is_worked_out: given is none, line }
 }
 
 fn Draft.position(self, name: Str) -> Size {

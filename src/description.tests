@@ -189,11 +189,11 @@ test "an `early` line that's malformed gets its usage" {
     "bus in one for 2",
     "bus in one by 2 s",
   )
-  expect early_mistake("early {rest}") == "9: expected `early MOVEMENT in STAGE by SECONDS`"
+  expect early_mistake("early {rest}") == "9: expected `early MOVEMENT in STAGE [by SECONDS]`"
 }
 
 test "a movement ends early once in a stage, and may do so in another too" {
-  expect early_mistake("early bus in one by 2\nearly bus in one by 2")
+  expect early_mistake("early bus in one{each("", " by 2")}\nearly bus in one{each("", " by 2")}")
     == "10: the early end of bus in one is already given on line 9"
   expect early_mistake("early bus in one by 2\nstage four: side\nearly bus in three by 1") == "none"
 }

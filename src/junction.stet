@@ -16,8 +16,10 @@ pub data Movement { name: Text, kind: Kind, min_green: Seconds, warning: Seconds
 // Two movements conflict, and `from` has to be red for `seconds` before `to` turns green.
 pub data Clearance { from: Size, to: Size, seconds: Seconds, line: Int }
 
-// A movement's green ends this long before its stage does.
-pub data EarlyEnd { seconds: Seconds, line: Int }
+// A movement's green ends this long before its stage does. Seconds that are worked out can be as
+// many as a warning and a clearance together.
+pub data EarlyEnd { seconds: Int, is_worked_out: Bool, line: Int }
+  where 0 <= seconds <= 2 * max_number
 
 // All of a stage's movements are green together for at least `min_green`.
 pub data Stage {

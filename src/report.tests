@@ -84,6 +84,10 @@ test "the review's totals, stages and intervals are the timing's" (seed: u32, sp
   })
 }
 
+fn position(name: Str) -> Int {
+  name[1..].to_int() else panic("a sample's names end in a number")
+}
+
 test "the review has a row for each `early` line, in the order written" (seed: u32) {
   sample = samples.draw(seed, most_stages: 7, most_movements: 8, longest: 15, may_end_early: true)
   junction = samples.with_spare(sample.junction, each(0, 50))
@@ -91,9 +95,9 @@ test "the review has a row for each `early` line, in the order written" (seed: u
 
   var expected: List<Text> = ["Early ends", "Movement Stage Seconds"]
   for line in sample.text.lines() {
-    if line.words().list() is ["early", movement, "in", stage, "by", seconds] {
-      expected.push("{movement} {stage} {seconds}")
-    }
+    ["early", movement, "in", stage, ..] = line.words().list() else continue
+    seconds = junction.stages[position(stage)].early_seconds(position(movement))
+    expected.push("{movement} {stage} {seconds}")
   }
 
   if expected.size == 2 {

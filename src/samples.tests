@@ -1,5 +1,6 @@
 // Draws random junctions for the other modules' tests.
 import random
+import ./early_ends
 import ./junction { Clearance, EarlyEnd, Junction, Kind, Movement, Stage }
 import ./plan
 
@@ -99,10 +100,13 @@ fn Writer.early_ends(edit self, edit junction: Junction) {
   for (index, m) in stopping {
     edit stage = junction.stages[index]
     if stage.early_ends.size == stage.movements.size - 1 or @rng.below(4) == 0 { continue }
+    is_worked_out = @rng.below(2) == 0
     seconds = 1 + @rng.below(@longest)
-    line = @write("early m{m} in s{index} by {seconds}")
-    stage.early_ends[m] = EarlyEnd { seconds, line }
+    line = @write("early m{m} in s{index}{if is_worked_out { "" } else { " by {seconds}" }}")
+    stage.early_ends[m] = EarlyEnd { seconds, is_worked_out, line }
   }
+
+  early_ends.work_out(edit junction)
 }
 
 // Returns the junction with a cycle that has this many seconds to spare.

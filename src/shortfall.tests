@@ -141,7 +141,7 @@ fn asks_for(line: Str, reason: [Str], seconds: Int) -> Bool {
     ["minimum", "green", "of", "stage", name] =>
       is_stage and words[1] == name and words[4..] == ["min-green", "{seconds}"]
     ["early", "end", "of", name] =>
-      words[..2] == ["early", name] and words[4..] == ["by", "{seconds.abs()}"]
+      words[..2] == ["early", name] and (words.size == 4 or words[4..] == ["by", "{seconds.abs()}"])
     ["clearance", from, "->", to] => words == ["clearance", from, "->", to, "{seconds}"]
       or words == ["clearance", from, "<->", to, "{seconds}"]
       or words == ["clearance", to, "<->", from, "{seconds}"]
@@ -179,6 +179,13 @@ test "each row quotes its line of the description, and the rows add up" (seed: u
     words = rows[at]
     expect asks_for(text.lines()[number(words[1]) - 1], words[2..], number(words[0]))
     total += number(words[0])
+    if words[2] == "early" {
+      // A line without `by` has the seconds that were worked out for it.
+      ["early", movement, "in", stage, ..] = text.lines()[number(words[1]) - 1].words().list()
+        else panic("the row quotes an `early` line")
+      expect number(words[0]).abs()
+        == sample.junction.stages[number(stage[1..])].early_seconds(number(movement[1..]))
+    }
 
     // Each link of the chain finishes with a green and any early end, and then its stage ends.
     is_green = words[2] == "minimum"
