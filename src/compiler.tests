@@ -8,6 +8,12 @@ import ./timetable { Light }
 // Returns the lights in each second, from when the first stage is all green. Returns none if stages
 // of these lengths would cut a minimum green short.
 fn run_controller(junction: Junction, lengths: [Int]) -> List<List<Light>>? {
+  (seconds, origin) = try run_laps(junction, lengths)
+  seconds[origin..] + seconds[..origin]
+}
+
+// Returns the lights from the end of the last stage, and how long the first takes to be all green.
+fn run_laps(junction: Junction, lengths: [Int]) -> (List<List<Light>>, Int)? {
   count = junction.movements.size
   var green_for = List.filled(count, 0), stopped_for = List.filled(count, 1000)
   var seconds = List<List<Light>>(), origin = 0
@@ -49,7 +55,7 @@ fn run_controller(junction: Junction, lengths: [Int]) -> List<List<Light>>? {
     }
   }
 
-  seconds[origin..] + seconds[..origin]
+  (seconds, origin)
 }
 
 // Whether a stage that has this long to run still lets a movement be green.
@@ -93,6 +99,48 @@ test "the table is what a controller would show" (seed: u32, spare: u8) {
 
     seconds = timing.table.flat_map(row => List.filled(row.end - row.start, row.lights))
     expect run_controller(junction, timing.plan.lengths()) == seconds
+  }
+}
+
+// Returns the greens that a controller shows during one stage and the change into it.
+fn greens_during(junction: Junction, lengths: [Int], stage: Int) -> List<List<Bool>> {
+  (seconds, _) = run_laps(junction, lengths) else panic("the lengths work")
+  start = lengths[..stage].sum()
+  seconds[start..start + lengths[stage]].map(lights => lights.map(light => light == :green))
+}
+
+// Whether the next stage's movements would turn green any sooner if they didn't wait for this one.
+fn holds_up(junction: Junction, lengths: [Int], stage: Int, m: Int) -> Bool {
+  next = (stage + 1) % lengths.size
+  clearances = junction.clearances.filter(clearance => clearance.from != m)
+  greens_during(junction, lengths, next)
+    != greens_during(Junction { ..junction, clearances }, lengths, next)
+}
+
+test "a worked-out early end holds up nothing, and would with a second less" (seed: u32) {
+  longest = 6
+  for variant in 0..5 {
+    drawn = samples.draw(
+      seed +% u32(variant),
+      most_stages: 4,
+      most_movements: 8,
+      longest: longest,
+      may_end_early: true,
+    ).junction
+    tightest = compile(samples.with_spare(drawn, 0)).plan.lengths()
+
+    // In stages as long as these, nothing from an earlier stage is still clearing.
+    ample = List.filled(drawn.stages.size, 5 * longest)
+    for index, stage in drawn.stages {
+      for m, early in stage.early_ends {
+        if not early.is_worked_out { continue }
+        expect not holds_up(drawn, tightest, index, m) and not holds_up(drawn, ample, index, m)
+        if early.seconds == 0 { continue }
+        var later = copy drawn
+        later.stages[index].early_ends[m].seconds -= 1
+        expect holds_up(later, ample, index, m)
+      }
+    }
   }
 }
 
