@@ -40,6 +40,8 @@ None.
   Shortening it may bring another to light. A chain can span several cycles, if greens overlap.
 - A chain has no row for 0 seconds, so none for an early end that was worked out as 0. Where a stage's
   minimum is followed by several equally early ends, it names the one that was written first.
+- A chain never blames a movement whose seconds were worked out for the wait of one in the next stage.
+  It shows the movement that takes as long anyway.
 - If standard error can't be written, `--csv` can't tell me of the pairs in rule 8, and still prints its
   table with the same exit code. A refusal and a "too short" list no pairs.
 - A description is refused, at its first mistake, if a stage is empty or allows conflicting movements,

@@ -36,6 +36,11 @@ pub data Wait { after: Size, needs: List<Need> }
 
 pub fn Wait.seconds(self, junction: Junction) -> Int { @needs.sum(need => need.seconds(junction)) }
 
+fn Wait.is_worked_out(self, junction: Junction) -> Bool {
+  @needs is [:head_start(stage, movement), ..]
+    and junction.stages[stage].early_ends[movement].is_worked_out
+}
+
 // One unbroken green, from stage `first` to the end of stage `last`, which may be in the next
 // cycle.
 pub data Run { movement: Size, first: Size, last: Size, waits: List<Wait> }
@@ -69,6 +74,9 @@ fn waits(junction: Junction, movement: Size, first: Size) -> List<Wait> {
   }
 
   found.push(wait_for(junction, movement, :red(movement), before: first))
+
+  // The first of equal waits gets the blame. One that was worked out to match another mustn't.
+  found.sort_by(wait => wait.is_worked_out(junction))
   found
 }
 

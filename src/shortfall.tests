@@ -105,6 +105,27 @@ test "an early end lengthens the chain before its stage ends, and shortens it af
       """
 }
 
+// The walk is clear just when the side road is, and would be even if its warning were shorter.
+test "a movement whose seconds were worked out isn't blamed for holding up the next stage" {
+  clearances = each(
+    "clearance road <-> walk 2\nclearance road <-> side 2",
+    "clearance road <-> side 2\nclearance road <-> walk 2",
+  )
+
+  printed = explanation("""
+    cycle 30
+    vehicle road min-green 7 warning 3
+    vehicle side min-green 20 warning 3
+    pedestrian walk min-green 4 warning 8
+    {clearances}
+    stage main: road
+    stage minor: side walk
+    early walk in minor
+    """)
+
+  expect printed.contains("warning of side") and not printed.contains("walk")
+}
+
 test "a stage's minimum comes before its first early end" {
   expect explanation("""
     cycle 13
