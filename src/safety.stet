@@ -333,6 +333,11 @@ fn check_spans(junction: Junction, spans: [Span]) -> Bool {
 
   var reached = 0
   for index, span in spans {
+    invariant every earlier in 0..index { spans[earlier].end <= reached }
+    invariant every later in 0..index {
+      every earlier in 0..later { spans[earlier].end <= spans[later].start }
+    }
+
     if span.start < reached or span.end > junction.cycle { return false }
     stage = junction.stages[index]
     beyond_minimum = span.end - span.start - stage.min_green
@@ -379,7 +384,7 @@ fn check_lights(junction: Junction, table: [Interval], spans: [Span]) -> Bool {
         not is_green
       } else if interval.is_change {
         is_green or not previous.allows(movement)
-      } else if next.allows(movement) {
+      } else if next.allows(movement) or not stage.early_ends.has(movement) {
         is_green
       } else {
         green_end = spans[interval.stage].end - stage.early_seconds(movement)

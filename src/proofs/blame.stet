@@ -52,25 +52,58 @@ proof fn link_fits(junction: Junction, table: [Interval], spans: [Span], link: R
   from = link.gap.from
   to = link.gap.to
   match link.needs {
-    [:min_green(entering)] => {
+    [:min_green(entering), ..] => {
       // The green can't have begun already, since stage `from` doesn't allow it.
       green_in_span(junction, table, spans, from, entering, spans[from].end - 1, 0)
-      last_green_fits(junction, table, spans, from, to, entering, :min_green(entering), 0)
+      last_green_fits(junction, table, spans, from, to, entering, link.needs, spans[from].end, 0)
     }
-    [:warning(leaving), :red(_), green] => {
+    [:warning(_), ..] => wait_fits(junction, table, spans, from, to, link.needs)
+    [:head_start(_, _), ..] => wait_fits(junction, table, spans, from, to, link.needs[1..])
+    else => {}
+  }
+}
+
+// A warning begins when its green ends, which may be before its stage does.
+proof fn wait_fits(
+  junction: Junction,
+  table: [Interval],
+  spans: [Span],
+  from: Int,
+  to: Int,
+  needs: [Need],
+) {
+  require is_timed(junction, table, spans), 0 <= from < spans.size, 0 <= to < spans.size
+  require follows_warning(junction, needs, from, to)
+  claim if needs is [:warning(leaving), ..] {
+    needs.sum(need => asked_seconds(junction, need))
+      <= time_between(junction, spans, from, to) + early_seconds(junction, from, leaving)
+  }
+
+  match needs {
+    [:warning(leaving), :red(_), ..] => {
+      ended = green_end(junction, spans, from, leaving)
       wait = junction.movements[leaving].warning + 1
       waits_for_red(junction, table, spans, from, leaving)
-      last_green_fits(junction, table, spans, from, to, leaving, green, wait)
-      prove link.gap.seconds == wait + asked_seconds(junction, green)
+      last_green_fits(junction, table, spans, from, to, leaving, needs[2..], ended, wait)
+      prove needs.sum(need => asked_seconds(junction, need))
+        == wait + needs[2..].sum(need => asked_seconds(junction, need))
     }
-    [:warning(leaving), :clearance(at), green] => {
+    [:warning(leaving), :clearance(at), ..] => {
+      ended = green_end(junction, spans, from, leaving)
       wait = junction.movements[leaving].warning + junction.clearances[at].seconds
+      entering = junction.clearances[at].to
       waits_for_clearance(junction, table, spans, from, at)
-      last_green_fits(junction, table, spans, from, to, junction.clearances[at].to, green, wait)
-      prove link.gap.seconds == wait + asked_seconds(junction, green)
+      last_green_fits(junction, table, spans, from, to, entering, needs[2..], ended, wait)
+      prove needs.sum(need => asked_seconds(junction, need))
+        == wait + needs[2..].sum(need => asked_seconds(junction, need))
     }
     else => {}
   }
+}
+
+// The second at which the green of a movement that stops after this stage is over.
+spec fn green_end(junction: Junction, spans: [Span], stage: Int, movement: Int) -> Int {
+  (spans.get(stage)?.end else 0) - early_seconds(junction, stage, movement)
 }
 
 // A green can't begin until `wait` seconds after `ended`, and isn't already showing.
@@ -96,7 +129,7 @@ proof fn waits_for_red(
   require is_timed(junction, table, spans), 0 <= stage < spans.size
   require stops_after(junction, stage, movement)
 
-  spec ended = spans[stage].end
+  spec ended = green_end(junction, spans, stage, movement)
   spec wait = junction.movements[movement].warning + 1
   claim is_held(junction, table, movement, ended, wait)
 
@@ -122,7 +155,7 @@ proof fn waits_for_clearance(
 
   require stops_after(junction, stage, clearance.from)
 
-  spec ended = spans[stage].end
+  spec ended = green_end(junction, spans, stage, clearance.from)
   spec warning = junction.movements[clearance.from].warning
   claim is_held(junction, table, clearance.to, ended, warning + clearance.seconds)
 
@@ -149,8 +182,8 @@ spec fn lap(junction: Junction, from: Int, to: Int) -> Int {
   if to <= from { junction.cycle } else { 0 }
 }
 
-// A movement that can't be green until `wait` seconds after stage `from` shows its green after
-// that.
+// A movement that can't be green until `wait` seconds after `ended`, which is within stage `from`
+// or at its end, shows its green after that.
 proof fn last_green_fits(
   junction: Junction,
   table: [Interval],
@@ -158,22 +191,30 @@ proof fn last_green_fits(
   from: Int,
   to: Int,
   movement: Int,
-  green: Need,
+  green: [Need],
+  ended: Int,
   wait: Int,
 ) {
   require is_timed(junction, table, spans), 0 <= from < spans.size, 0 <= to < spans.size
-  require is_last_green(junction, [green], movement, to), wait >= 0
-  require is_held(junction, table, movement, spans[from].end, wait)
-  claim wait + asked_seconds(junction, green) <= time_between(junction, spans, from, to)
+  require is_last_green(junction, green, movement, to), wait >= 0
+  require ended <= spans[from].end, is_held(junction, table, movement, ended, wait)
+  claim ended + wait + green.sum(need => asked_seconds(junction, need))
+    <= spans[to].end + lap(junction, from, to)
 
   shift = lap(junction, from, to)
   green_in_span(junction, table, spans, to, movement, spans[to].start, shift)
 
   // The movement is green when its stage's span begins, so the wait is over by then.
-  prove spans[from].end + wait <= spans[to].start + shift
-  if green is :min_green(_) {
+  prove ended + wait <= spans[to].start + shift
+  if green is [:min_green(_), ..] {
     green_stops(junction, table, spans, to, movement, shift)
-    green_lasts(junction, table, movement, spans[from].end + wait, spans[to].end + shift)
+    green_lasts(
+      junction,
+      table,
+      movement,
+      ended + wait,
+      green_end(junction, spans, to, movement) + shift,
+    )
   }
 }
 
@@ -190,7 +231,11 @@ proof fn green_in_span(
   require 0 <= movement < junction.movements.size, shift == 0 or shift == junction.cycle
   require spans[stage].start <= second < spans[stage].end
   claim shows_at(junction, table, movement, :green, second + shift)
-    == is_allowed(junction, stage, movement)
+    == if stops_after(junction, stage, movement) {
+      second < green_end(junction, spans, stage, movement)
+    } else {
+      is_allowed(junction, stage, movement)
+    }
 
   interval = table[interval_at(junction, table, second + shift)]
   prove safety.has_right_greens(junction, spans, stage, interval, second)
@@ -206,13 +251,16 @@ proof fn green_stops(
 ) {
   require is_timed(junction, table, spans), 0 <= stage < spans.size
   require stops_after(junction, stage, movement), shift == 0 or shift == junction.cycle
-  claim shows_at(junction, table, movement, :green, spans[stage].end + shift - 1)
-  claim not shows_at(junction, table, movement, :green, spans[stage].end + shift)
 
-  ended = spans[stage].end
+  spec ended = green_end(junction, spans, stage, movement)
+  claim shows_at(junction, table, movement, :green, ended + shift - 1)
+  claim not shows_at(junction, table, movement, :green, ended + shift)
+
   next = if stage + 1 < spans.size { stage + 1 } else { 0 }
   green_in_span(junction, table, spans, stage, movement, ended - 1, shift)
-  if ended < safety.next_start(junction, spans, stage) {
+  if ended < spans[stage].end {
+    green_in_span(junction, table, spans, stage, movement, ended, shift)
+  } else if ended < safety.next_start(junction, spans, stage) {
     in_cycle(junction, ended)
     interval = table[interval_at(junction, table, ended + shift)]
     prove safety.has_right_greens(junction, spans, stage, interval, ended)
