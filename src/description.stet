@@ -7,6 +7,8 @@ import ./junction { Clearance, EarlyEnd, Junction, Kind, Movement, Seconds, Stag
 pub data Mistake { line: Int?, message: Text }
 
 pub fn read(text: Str) -> Junction {
+  claim if succeeds { early_ends.are_worked_out(result) }
+
   var draft = Draft {}
   for index, line in text.trim_prefix("\u{feff}").lines() {
     check_line_breaks(line, index + 1)
