@@ -71,3 +71,32 @@ grep -qF '5999999994 s is the least that works' err
 sed 's/ min-green.*/ min-green 5 warning 3/; s/b 999999999/b 2/' longest > long
 "$PROGRAM" long | head -n 20 > out
 grep -qF 'Cycle of 999999999 s: 20 s needed, 999999979 s spare' out
+
+# There are 40 stages of 5 movements, and each movement conflicts with all those of other stages. Of
+# each five, the first lasts to the end, two have `by` and two are worked out.
+awk 'BEGIN {
+  n = 200
+  print "cycle 3600"
+  for (m = 0; m < n; m++) print "vehicle m" m, "min-green", 5 + m % 7, "warning", 3 + m % 13
+  for (a = 0; a < n; a++) for (b = 0; b < n; b++) {
+    if (int(a / 5) != int(b / 5)) print "clearance m" a, "-> m" b, (7 * a + 13 * b) % 9
+  }
+  for (m = 0; m < n; m += 5) print "stage s" m / 5 ":", "m" m, "m" m + 1, "m" m + 2, "m" m + 3, "m" m + 4
+  for (m = 0; m < n; m++) if (m % 5) print "early m" m, "in s" int(m / 5), (m % 5 < 3 ? "by " 1 + m % 11 : "")
+}' > early
+"$PROGRAM" early | awk '/^Early ends/, /^$/ { if (/^m[0-9]/) print $1, $3 }' > listed
+[ "$(wc -l < listed)" -eq 160 ]
+
+# In the CSV, each of those movements is out of green for just the listed seconds of its stage.
+"$PROGRAM" --csv early | awk -F, '
+  $2 ~ /^s[0-9]/ { for (m = substr($2, 2) * 5; m < substr($2, 2) * 5 + 5; m++) ended[m] += $(m + 3) != "GREEN" }
+  END { for (m = 0; m < 200; m++) if (m % 5 || ended[m]) print "m" m, ended[m] }' | cmp - listed
+
+# An early end that's worked out can be longer than any number in a description.
+{ cat longest; echo 'early a in one'; } | sed 's/: a$/: a c/; 1a vehicle c min-green 1 warning 0' > earliest
+code=0
+"$PROGRAM" earliest 2> err || code=$?
+[ "$code" -eq 1 ]
+grep -qF '5999999994 s is the least that works' err
+grep -q '^ *1999999998  *8  early end of a' err
+[ "$(grep -c 'early end of a' err)" -eq 1 ]  # It holds up nothing, so its clearance isn't blamed.
