@@ -41,7 +41,7 @@ None.
 - A chain has no row for 0 seconds, so none for an early end that was worked out as 0. Where a stage's
   minimum is followed by several equally early ends, it names the one that was written first.
 - A chain never blames a movement whose seconds were worked out for the wait of one in the next stage.
-  It shows the movement that takes as long anyway.
+  It shows what that one waits for anyway.
 - If standard error can't be written, `--csv` can't tell me of the pairs in rule 8, and still prints its
   table with the same exit code. A refusal and a "too short" list no pairs.
 - A description is refused, at its first mistake, if a stage is empty or allows conflicting movements,
@@ -52,6 +52,7 @@ None.
   movement the next stage allows too, and the last of those that leave a stage with no movement that
   lasts to its end, even if some would be worked out as 0. Those two are looked for after the
   description's other mistakes, in the order of the lines.
+- The review has a row for each `early` line, in the order written, and no such table if there's none.
 - A line ends with LF or CR LF. Any other line break with text on both sides of it, such as a lone CR,
   is refused, even in a comment.
 - Numbers go up to 999,999,999, so that sums can't overflow. A cycle and a minimum green are at least 1.

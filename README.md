@@ -58,8 +58,54 @@ That junction's review is:
     walk  ..................GGGGGGfffff.
 
 When a stage ends, its movements all begin their warnings together, except those that the next stage
-allows too. Each of the next stage's movements turns green as soon as its own clearances have passed.
-To end one movement before another, give the other a further stage of its own.
+allows too and those that ended early. Each of the next stage's movements turns green as soon as its
+own clearances have passed.
+
+## Ending a movement early
+
+    early MOVEMENT in STAGE by SECONDS
+    early MOVEMENT in STAGE
+
+The movement's green ends that many seconds before the stage does, so that it clears while the rest of
+the stage runs. Its whole warning begins at once, and its clearances count from the end of that warning.
+
+Without `by`, it ends early by the fewest seconds, perhaps 0, for which it holds up nothing. That is, no
+movement of the next stage waits longer for it than for the stage's end and the stage's other movements.
+One of those that has `by` counts with its early end, and one that's also being worked out is left out.
+
+    cycle 40
+
+    vehicle    road  min-green 7  warning 3
+    vehicle    side  min-green 5  warning 3
+    pedestrian walk  min-green 4  warning 8
+
+    clearance road <-> side 2
+    clearance road <-> walk 2
+
+    stage main: road
+    stage minor: side walk
+
+    early walk in minor
+
+The walk needs 10 s to clear and the side road needs 5, so the review has these:
+
+    Early ends
+    Movement  Stage  Seconds
+    walk      minor        5
+
+          0         10        20        30
+    road  GGGGGGGGGGGGGGaaa.......................
+    side  ...................GGGGGGGGGGGGGGGGaaa..
+    walk  ...................GGGGGGGGGGGffffffff..
+
+- The line comes below its movement and its stage. If the movement has another green in the cycle, the
+  line doesn't touch that one.
+- The stage keeps its name until it ends, and none of the next stage's movements turns green before then.
+- The movement still gets its whole minimum green, and the stage's minimum is over by its first early end.
+- A movement that the next stage allows too can't end early, and some movement of each stage has to
+  have no `early` line.
+- In a "too short" chain, `early end of NAME` is positive where it lengthens the chain, and negative
+  where it shortens it.
 
 ## How sure is the answer?
 
@@ -71,8 +117,9 @@ It's proved that a table which passes keeps these rules in every second, across 
 - Conflicting movements are never green together, and every clearance holds.
 - The intervals leave no gap, and add up exactly to the cycle.
 - The lights run through the stages once each and in order. Each stage's movements are green together
-  for its minimum, with no other green. In a change, only the next stage's movements may be green.
-  Each interval names the stage or the change that it's really in.
+  for its minimum, with no other green. One that ends early does so exactly its seconds before the stage
+  ends, and no other green ends before its stage. In a change, only the next stage's movements may be
+  green. Each interval names the stage or the change that it's really in.
 - A movement allowed in consecutive stages stays green between them.
 - Every green lasts its minimum, and is followed by exactly its warning and then by red. No warning
   shows at any other time.
@@ -81,11 +128,12 @@ It's proved that a table which passes keeps these rules in every second, across 
 It's proved of a "too short" which passes, for any number of stages:
 - No table could keep the first five of those rules in your cycle, or in any cycle below the one that's
   named as the least. The same goes for any cycle below a table's needed seconds.
-- Each requirement in the chain is one that you gave, or the second of red before a movement's next
-  green. They follow one another around the cycle, and together overrun any cycle below that least.
+- Each requirement in the chain is one that you gave, an early end that you had worked out, or the second
+  of red before a movement's next green. They follow one another around the cycle, and together overrun
+  any cycle below that least.
 
-So "too short" is about your stages as written, in which a green can't outlast its last stage or end
-before it. Other stages for the same movements might fit.
+So "too short" is about your stages as written, in which a green can't outlast its last stage, and
+ends before it by just what its `early` line asks. Other stages or early ends might fit.
 
 **Proved.** The stages' needed and spare seconds add up to the cycle, and each stage's share of the
 spare seconds is less than a second from what its weight asks for. The code that prints is given the
@@ -93,10 +141,15 @@ junction that was read, and the table or the chain that passed its checks. Befor
 pairs that were found to share no stage and have no clearance are sent to standard error. The headings
 that a CSV is given all differ, which is checked before each one.
 
+The seconds that are worked out for an early end are the fewest for which no clearance from it into the
+next stage outlasts the wait that's there anyway. Working them out changes no seconds that you gave
+with `by`.
+
 **Only tested,** by examples and on random junctions:
 - That no check ever stops the program, and that the cycle named as the least does get a table, unless
   it's above the limit of 999,999,999.
-- That each movement turns green as soon as it may, against a model controller.
+- That each movement turns green as soon as it may, against a model controller. So it's only tested that,
+  in the table itself, a worked-out early end delays no green of the next stage.
 - That each stage first gets what it needs by itself, and that the further seconds which a shared green
   or a long clearance needs are divided by weight, to within a second, as far as overlapping
   requirements allow. Who gets an odd second is tested by examples alone.
@@ -106,6 +159,7 @@ that a CSV is given all differ, which is checked before each one.
 - Printing. The review, its chart and the CSV are read back and compared with the table, and each row
   of a "too short" with the line of the description that it quotes.
 
-The claims are on `compile` in src/compiler.stet, on `make` in src/plan.stet, on `repeated_heading`
-in src/report.stet, and above `main` in src/main.stet. Their terms are defined in src/safety.stet,
-src/blame.stet and src/plan.stet.
+The claims are on `compile` in src/compiler.stet, on `make` in src/plan.stet, on `read` in
+src/description.stet, on `work_out` in src/early_ends.stet, on `repeated_heading` in src/report.stet, and
+above `main` in src/main.stet. Their terms are defined in src/safety.stet, src/blame.stet, src/plan.stet
+and src/early_ends.stet.
