@@ -95,7 +95,6 @@ fn worked_out(junction: Junction, stage: Stage, next: Set<Int>) -> Stage {
   anyway = waits_anyway(junction, stage)
   var finished = copy stage
   for movement, early in stage.early_ends {
-    invariant is_given_alike(finished, stage)
     invariant every done, end in finished.early_ends {
       if end.is_worked_out and not _rest.has(done) {
         is_fewest(junction, stage, next, done, end.seconds)

@@ -334,9 +334,6 @@ fn check_spans(junction: Junction, spans: [Span]) -> Bool {
   var reached = 0
   for index, span in spans {
     invariant every earlier in 0..index { spans[earlier].end <= reached }
-    invariant every later in 0..index {
-      every earlier in 0..later { spans[earlier].end <= spans[later].start }
-    }
 
     if span.start < reached or span.end > junction.cycle { return false }
     stage = junction.stages[index]

@@ -85,8 +85,6 @@ proof fn wait_fits(
       wait = junction.movements[leaving].warning + 1
       waits_for_red(junction, table, spans, from, leaving)
       last_green_fits(junction, table, spans, from, to, leaving, needs[2..], ended, wait)
-      prove needs.sum(need => asked_seconds(junction, need))
-        == wait + needs[2..].sum(need => asked_seconds(junction, need))
     }
     [:warning(leaving), :clearance(at), ..] => {
       ended = green_end(junction, spans, from, leaving)
@@ -94,8 +92,6 @@ proof fn wait_fits(
       entering = junction.clearances[at].to
       waits_for_clearance(junction, table, spans, from, at)
       last_green_fits(junction, table, spans, from, to, entering, needs[2..], ended, wait)
-      prove needs.sum(need => asked_seconds(junction, need))
-        == wait + needs[2..].sum(need => asked_seconds(junction, need))
     }
     else => {}
   }
@@ -386,6 +382,7 @@ proof fn warning_then_red(
   if time < ended + warning {
     shows_until(junction, table, movement, :warning, ended, warning, time)
   } else {
+    // This is the second that `greens_are_complete` calls `red_at`.
     seconds_apart(junction, ended, time)
     shows_until(junction, table, movement, :red, time, 1, time)
   }
