@@ -1,7 +1,9 @@
 # Notes
 
 ## Open questions about the spec
-None.
+- May amber run straight into red-amber, when a vehicle's greens are close together? The ticket doesn't
+  say. Rule 5 asks for red after every warning, so the second of plain red is kept, and the red-amber
+  comes after it. That can cost one more second of cycle than going without it would.
 
 ## Rules that must always hold
 1. Conflicting movements are never green together.
@@ -17,12 +19,22 @@ None.
 10. A green that I end early ends exactly its seconds before its stage does, and no other green ends
     before its stage. Rules 1 to 7 hold with early ends too.
 11. A movement whose seconds were worked out never holds up a movement of the next stage.
+12. Each green of a vehicle with `red-amber` comes straight after exactly its seconds of red-amber, which
+    shows at no other time. Rules 1 to 7 hold with red-amber too. It counts as red in a clearance, but
+    not as the red of rule 5.
+13. A description with no `red-amber` gets the table or the "too short" that it got before there was
+    such a setting.
 
 ## Other rules
 - Second 0 is the first in which all of the first stage's movements are green.
 - The spare seconds are the cycle less the least cycle that meets every requirement.
 - Every movement has to be given a minimum green.
-- A movement shows red for at least a second between its warning and its own next green.
+- A movement shows plain red for at least a second between its warning and its own next red-amber or
+  green.
+- Red-amber is never trimmed. If it doesn't fit after the vehicle's own warning and second of red, the
+  green waits for it. That wait counts in the needed seconds and the least cycle, as a clearance does,
+  and a "too short" chain shows it as `red-amber of NAME`, after the row for the second of red.
+- A pedestrian's line is refused even for `red-amber 0`.
 - A warning may run on into the next stage, if it conflicts with nothing there.
 - A movement that every stage allows is green all the time, whatever its minimum.
 - A shared movement's minimum green covers its whole unbroken green, and not each stage. A movement
