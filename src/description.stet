@@ -145,18 +145,22 @@ fn Draft.add_cycle(edit self, words: [Str]) {
 }
 
 fn Draft.add_movement(edit self, kind: Kind, words: [Str], line: Int) {
-  usage = "expected `{kind.name} NAME min-green SECONDS warning SECONDS`"
+  optional = if kind == :vehicle { " [red-amber SECONDS]" } else { "" }
+  usage = "expected `{kind.name} NAME min-green SECONDS warning SECONDS{optional}`"
   [_, name, ..] = words else fail bad(usage)
   check_name(name)
   if @movements.get(name) is some(earlier) {
     fail bad("movement {name} is already declared on line {earlier.line}")
   }
 
-  settings = read_settings(words[2..], ["min-green", "warning"], usage)
+  settings = read_settings(words[2..], ["min-green", "warning", "red-amber"], usage)
+  if kind != :vehicle and settings.has("red-amber") { fail bad("only a vehicle has red-amber") }
+
   min_green = read_number("min-green", settings.get("min-green") else fail bad(usage), least: 1)
   warning = read_number("warning", settings.get("warning") else fail bad(usage), least: 0)
+  red_amber = read_number("red-amber", settings.get("red-amber") else "0", least: 0)
   @positions[name] = @movements.size
-  @movements[name] = Movement { name, kind, min_green, warning, line }
+  @movements[name] = Movement { name, kind, min_green, warning, line, red_amber }
 }
 
 fn Draft.add_clearance(edit self, words: [Str], line: Int) {

@@ -56,6 +56,7 @@ test "reads back every number and line of a random junction" (seed: u32) {
     most_movements: 14,
     longest: longest,
     may_end_early: each(false, true),
+    may_show_red_amber: each(false, true),
   )
   expect read(sample.text) == sample.junction
 }
@@ -115,8 +116,12 @@ test "a statement that's malformed gets its usage" {
       "vehicle c warning 3",
       "vehicle c min-green 5 warning",
       "vehicle c min-green 5 warning 3 speed 50",
+      "vehicle c min-green 5 warning 3 red-amber",
+      "vehicle c min-green 5 red-amber 2",
     )
-  ) == "7: expected `vehicle NAME min-green SECONDS warning SECONDS`"
+  ) == "7: expected `vehicle NAME min-green SECONDS warning SECONDS [red-amber SECONDS]`"
+  expect mistake_after_two_roads("pedestrian c min-green 5")
+    == "7: expected `pedestrian NAME min-green SECONDS warning SECONDS`"
   expect mistake_after_two_roads(each("clearance a b 2", "clearance a <- b 2"))
     == "7: expected `clearance FROM -> TO SECONDS`, or `<->` for both directions"
   expect mistake_after_two_roads(each("stage three a", "stage : a", "stage three weight: a"))
@@ -146,6 +151,31 @@ test "a description that contradicts itself or leaves a gap is refused" {
     == "4: a and b conflict, so `clearance b -> a` is needed too"
   expect mistake_in(two_roads.replace(":", " weight 0:"))
     == "0: every weight is 0, so no stage can take spare seconds"
+}
+
+fn red_amber_of(settings: Str) -> Int {
+  read("cycle 9\nvehicle a {settings}\nstage only: a").movements[0].red_amber
+}
+
+test red_amber_of {
+  "min-green 7 warning 3"                     => 0
+  "min-green 7 warning 3 red-amber 0"         => 0
+  "red-amber 1 min-green 7 warning 3"         => 1
+  "warning 3 red-amber 2 min-green 7"         => 2
+  "min-green 7 warning 3 red-amber 999999999" => 999_999_999
+}
+
+test "red-amber's seconds are a whole number within the limits" {
+  word = each("-1", "+1", "1.5", "1000000000", "two")
+  expect mistake_after_two_roads("vehicle c min-green 5 warning 3 red-amber {word}")
+    == "7: red-amber has to be a whole number from 0 to 999999999, not `{word}`"
+}
+
+test "red-amber is refused for a pedestrian, or if it's given twice, even as 0" {
+  settings = "min-green 5 warning 3 red-amber {each(0, 2)}"
+  expect mistake_after_two_roads("pedestrian c {settings}") == "7: only a vehicle has red-amber"
+  expect mistake_after_two_roads("vehicle c red-amber 0 {settings}")
+    == "7: red-amber is given twice"
 }
 
 // The bus stays green from the last stage into the first.

@@ -10,8 +10,14 @@ pub type Weight = Int where 0 <= it <= max_number
 pub type Kind = vehicle | pedestrian
 
 // The warning follows each green. It's amber for a vehicle, and flashes for a pedestrian.
-pub data Movement { name: Text, kind: Kind, min_green: Seconds, warning: Seconds, line: Int }
-  where min_green >= 1
+pub data Movement {
+  name: Text,
+  kind: Kind,
+  min_green: Seconds,
+  warning: Seconds,
+  line: Int,
+  red_amber: Seconds = 0,  // shown just before each green
+} where min_green >= 1, kind == :vehicle or red_amber == 0
 
 // Two movements conflict, and `from` has to be red for `seconds` before `to` turns green.
 pub data Clearance { from: Size, to: Size, seconds: Seconds, line: Int }

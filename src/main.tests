@@ -781,6 +781,27 @@ test "a movement that the next stage allows can't end early" with scenarios {
   })
 }
 
+// Adds a setting to the line of the crossing's road.
+fn crossing_with(setting: Str) -> Text { crossing.replace("warning 3", "warning 3 {setting}") }
+
+test "a mistaken red-amber is refused, with its line" with scenarios {
+  on_both = crossing_with("red-amber 2").replace("warning 5", "warning 5 red-amber 2")
+  with_tool(() => {
+    expect run_command("", input: on_both)
+      == refusal("standard input:3: only a vehicle has red-amber")
+    expect run_command("", input: crossing_with("red-amber 1.5")) == refusal(
+      "standard input:2: red-amber has to be a whole number from 0 to 999999999, not `1.5`"
+    )
+  })
+}
+
+test "`red-amber 0` is the same as leaving it out" with scenarios {
+  with_tool(() => {
+    expect run_command("", input: crossing_with("red-amber 0"))
+      == CommandResult { stdout: crossing_review }
+  })
+}
+
 test "a reader that goes away ends the tool with 141" with scenarios {
   with_tool(() => {
     process = start_command("crossing")

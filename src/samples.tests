@@ -15,6 +15,7 @@ pub fn draw(
   most_movements: Int,
   longest: Int,
   may_end_early: Bool = false,
+  may_show_red_amber: Bool = false,
 ) -> Sample {
   var writer = Writer { rng: random.new(seed), longest }
   _ = writer.write("cycle 1")
@@ -24,7 +25,7 @@ pub fn draw(
   var allowed = List.filled_by(stage_count, _ => Set.of([writer.rng.below(movement_count)]))
   var movements = List<Movement>(), clearances = List<Clearance>()
   for m in 0..movement_count {
-    movements.push(writer.movement(m))
+    movements.push(writer.movement(m, may_show_red_amber))
     for _ in 0..=writer.rng.below(2) { allowed[writer.rng.below(stage_count)].add(m) }
     for other in 0..m {
       share_stage = allowed.any(stage => stage.has(m) and stage.has(other))
@@ -58,12 +59,15 @@ fn Writer.write(edit self, statement: Str) -> Int {
   @lines.size
 }
 
-fn Writer.movement(edit self, index: Int) -> Movement {
+fn Writer.movement(edit self, index: Int, may_show_red_amber: Bool) -> Movement {
   kind = Kind.all[@rng.below(Kind.all.size)]
   min_green = 1 + @rng.below(@longest)
   warning = @rng.below(@longest)
-  line = @write("{kind.name} m{index} min-green {min_green} warning {warning}")
-  Movement { name: "m{index}", kind, min_green, warning, line }
+  has_setting = may_show_red_amber and kind == :vehicle and @rng.below(4) > 0
+  red_amber = if has_setting { @rng.below(@longest + 1) } else { 0 }
+  setting = if has_setting { " red-amber {red_amber}" } else { "" }
+  line = @write("{kind.name} m{index} min-green {min_green} warning {warning}{setting}")
+  Movement { name: "m{index}", kind, min_green, warning, line, red_amber }
 }
 
 fn Writer.conflict(edit self, a: Size, b: Size) -> List<Clearance> {
