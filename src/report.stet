@@ -151,16 +151,18 @@ fn chart(junction: Junction, table: [Interval], start: Int, end: Int) -> Text {
 }
 
 // How a light is printed.
-table Aspect | word: Str | letter: Str {
-  green      | "GREEN"   | "G"
-  amber      | "amber"   | "a"
-  flashing   | "flash"   | "f"
-  red        | "red"     | "."
+table Aspect | word: Str   | letter: Str {
+  green      | "GREEN"     | "G"
+  amber      | "amber"     | "a"
+  flashing   | "flash"     | "f"
+  red        | "red"       | "."
+  red_amber  | "red-amber" | "+"
 }
 
 table aspect(kind: Kind, light: Light) -> Aspect {
-  _           | :green   => :green
-  :vehicle    | :warning => :amber
-  :pedestrian | :warning => :flashing
-  _           | :red     => :red
+  _           | :green     => :green
+  :vehicle    | :warning   => :amber
+  :pedestrian | :warning   => :flashing
+  _           | :red       => :red
+  _           | :red_amber => :red_amber
 }

@@ -33,6 +33,7 @@ fn word_for(kind: Kind, light: Light) -> Text {
     :green => "GREEN"
     :warning => if kind == :vehicle { "amber" } else { "flash" }
     :red => "red"
+    :red_amber => "red-amber"
   }
 }
 

@@ -24,7 +24,7 @@ pub spec fn clearances_hold(junction: Junction, table: [Interval]) -> Bool {
   every clearance in junction.clearances {
     every leaving in table {
       every entering in table {
-        if not leaving.shows(clearance.from, :red) and entering.shows(clearance.to, :green) {
+        if not leaving.stops(clearance.from) and entering.shows(clearance.to, :green) {
           every from in leaving.start..leaving.end {
             every to in entering.start..entering.end {
               elapsed(junction, from, to) > clearance.seconds
@@ -185,15 +185,43 @@ pub spec fn greens_are_complete(junction: Junction, table: [Interval]) -> Bool {
   }
 }
 
-// A light that's neither green nor red is a warning, and its green ended no more than the
+// A light that isn't green, red or red-amber is a warning, and its green ended no more than the
 // movement's warning time before.
 pub spec fn warnings_follow_greens(junction: Junction, table: [Interval]) -> Bool {
   every index, movement in junction.movements {
     every interval in table {
-      if not interval.shows(index, :green) and not interval.shows(index, :red) {
+      if not interval.shows(index, :green) and not interval.stops(index) {
         interval.shows(index, :warning) and any green in table {
           green.shows(index, :green) and every second in interval.start..interval.end {
             elapsed(junction, green.end - 1, second) <= movement.warning
+          }
+        }
+      }
+    }
+  }
+}
+
+// Each green comes straight after its movement's seconds of red-amber.
+pub spec fn greens_follow_red_amber(junction: Junction, table: [Interval]) -> Bool {
+  every index, movement in junction.movements {
+    every at, before in table {
+      after = table[if at + 1 < table.size { at + 1 } else { 0 }]
+      if not before.shows(index, :green) and after.shows(index, :green) {
+        start = (after.start - movement.red_amber).floor_mod(junction.cycle)
+        shows_for(junction, table, index, :red_amber, start, movement.red_amber)
+      }
+    }
+  }
+}
+
+// Red-amber only shows when a green is no more than the movement's red-amber time away.
+pub spec fn red_amber_leads_to_green(junction: Junction, table: [Interval]) -> Bool {
+  every index, movement in junction.movements {
+    every interval in table {
+      if interval.shows(index, :red_amber) {
+        any green in table {
+          green.shows(index, :green) and every second in interval.start..interval.end {
+            elapsed(junction, second, green.start) <= movement.red_amber
           }
         }
       }
@@ -206,6 +234,7 @@ pub spec fn keeps_rules(junction: Junction, table: [Interval]) -> Bool {
   fills_cycle(junction, table)
     and clearances_hold(junction, table)
     and greens_are_complete(junction, table)
+    and greens_follow_red_amber(junction, table)
     and stages_run_in_order(junction, table)
 }
 
@@ -234,7 +263,7 @@ pub fn check_clearances(junction: Junction, table: [Interval]) -> Bool {
 
   junction.clearances.all(clearance => table.all(leaving => {
     blocked = leaving.end - leaving.start + clearance.seconds
-    leaving.shows(clearance.from, :red) or table.all(entering => {
+    leaving.stops(clearance.from) or table.all(entering => {
       not entering.shows(clearance.to, :green)
         or not overlaps(junction, entering, leaving.start, blocked)
     })
@@ -272,13 +301,51 @@ fn check_warnings(junction: Junction, table: [Interval]) -> Bool {
 
   for index, movement in junction.movements {
     for interval in table {
-      if interval.shows(index, :green) or interval.shows(index, :red) { continue }
+      if interval.shows(index, :green) or interval.stops(index) { continue }
       follows_green = table.any(green => {
         lap = if green.end <= interval.start { 0 } else { junction.cycle }
         green.shows(index, :green) and interval.end + lap - green.end <= movement.warning
       })
 
       if not (interval.shows(index, :warning) and follows_green) { return false }
+    }
+  }
+
+  true
+}
+
+pub fn check_red_amber(junction: Junction, table: [Interval]) -> Bool {
+  proved require fills_cycle(junction, table)
+  claim if result { greens_follow_red_amber(junction, table) }
+  claim if result { red_amber_leads_to_green(junction, table) }
+
+  for index, movement in junction.movements {
+    seconds = movement.red_amber
+    if seconds == 0 { continue }
+    for at, before in table {
+      after = table[if at + 1 < table.size { at + 1 } else { 0 }]
+      if before.shows(index, :green) or not after.shows(index, :green) { continue }
+      start = (after.start - seconds).floor_mod(junction.cycle)
+      if not holds(junction, table, index, :red_amber, start, seconds) { return false }
+    }
+  }
+
+  check_stray_red_amber(junction, table)
+}
+
+fn check_stray_red_amber(junction: Junction, table: [Interval]) -> Bool {
+  proved require fills_cycle(junction, table)
+  claim if result { red_amber_leads_to_green(junction, table) }
+
+  for interval in table {
+    for index, movement in junction.movements {
+      if not interval.shows(index, :red_amber) { continue }
+      leads_to_green = table.any(green => {
+        lap = if interval.end <= green.start { 0 } else { junction.cycle }
+        green.start + lap - interval.start <= movement.red_amber and green.shows(index, :green)
+      })
+
+      if not leads_to_green { return false }
     }
   }
 

@@ -13,7 +13,12 @@ const crossing = """
   """
 
 fn light_of(letter: u8) -> Light {
-  if letter == 'G' { :green } else if letter == 'w' { :warning } else { :red }
+  match letter {
+    'G' => :green
+    'w' => :warning
+    '+' => :red_amber
+    else => :red
+  }
 }
 
 // Makes an interval for each second. A stage is a digit, and the change into it is a letter.
@@ -59,6 +64,9 @@ test are_cleared {
   "GGGGGGw.....", ".....GGGww.." => false  // green together
   "GGGw........", "....GGGGww.." => false  // a second too soon
   "GGGw........", ".....GGGGww." => false  // a second too soon, across the end of the cycle
+  "GGGw..++++++", ".....GGGww.." => true   // red-amber may show beside anything
+  "GGGw++++++++", ".....GGGww.." => true   // and it counts toward its own clearance
+  "GGGw......++", ".....GGGGww." => false  // but it excuses none
 }
 
 fn is_complete(b: Str) -> Bool {
@@ -76,9 +84,43 @@ test is_complete {
   ".....GGGw..." => false  // a short warning
   ".....GGGwww." => false  // a long warning
   "GGwwGGww...." => false  // no red
+  "GGww+GGww..." => false  // red-amber in place of red
+  "GGww.+GGww.." => true
   ".w...GGGww.." => false  // a warning without a green
   "w....GGGww.." => false  // the same, at the start of the cycle
   "wwwwwwwwwwww" => false  // a warning that never ends
+}
+
+fn shows_red_amber(seconds: Int, a: Str) -> Bool {
+  junction = description.read(crossing.replace("vehicle a", "vehicle a red-amber {seconds}"))
+  table = table_of("000bb111aaaa", a, ".....GGGww..", "GGGGGGGGGGGG")
+  check_cycle(junction, table) and check_red_amber(junction, table)
+}
+
+test shows_red_amber {
+  0, "GGGw........"  => true
+  2, "GGGw......++"  => true
+  2, "+GGGw......+"  => true
+  2, "GGw.++GGw.++"  => true
+  2, "GGGGGGGGGGGG"  => true
+  2, "GGGw........"  => false  // none
+  2, "GGGw.......+"  => false  // too short
+  2, "+GGGw......."  => false  // cut off at the start of the cycle
+  2, "GGGw.....+++"  => false  // too long
+  2, "GGGw.....++."  => false  // red before the green
+  2, "GGGw..+...++"  => false  // at another time too
+  2, "GGw...GGw.++"  => false  // before only one of two greens
+  2, "++++++++++++"  => false  // no green
+  0, "GGGw.......+"  => false  // not asked for
+  14, "GGGw......++" => false  // a whole cycle too short
+}
+
+test "red-amber that's too long can't hide inside an interval" {
+  junction = description.read(crossing.replace("vehicle a", "vehicle a red-amber 1"))
+  var table = table_of("000bb111aaaa", "GGGw......++", ".....GGGww..", "GGGGGGGGGGGG")
+  table[10].end = 12
+  _ = table.pop()
+  expect check_cycle(junction, table) and not check_red_amber(junction, table)
 }
 
 fn follows_stages(stages: Str, a: Str, c: Str) -> Bool {

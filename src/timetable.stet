@@ -2,7 +2,7 @@
 import ./junction { Junction }
 import ./requirements { Run }
 
-pub type Light = green | warning | red
+pub type Light = green | warning | red | red_amber
 
 // The seconds from `start` up to but not including `end`, in which no light changes.
 pub data Interval {
@@ -14,6 +14,13 @@ pub data Interval {
 }
 
 pub fn Interval.shows(self, movement: Int, light: Light) -> Bool { @lights.get(movement) == light }
+
+// Whether a movement's light holds its traffic back, which is what a clearance asks for.
+pub fn Interval.stops(self, movement: Int) -> Bool {
+  claim result == (@shows(movement, :red) or @shows(movement, :red_amber))
+
+  @lights.get(movement) is some(:red | :red_amber)
+}
 
 // Second 0 is the first in which all of the first stage's movements are green.
 pub fn lay_out(junction: Junction, lengths: [Int]) -> List<Interval> {
