@@ -20,6 +20,7 @@ pub spec fn asked_seconds(junction: Junction, need: Need) -> Int {
   match need {
     :warning(at) => junction.movements.get(at)?.warning else 0
     :red(_) => 1
+    :red_amber(at) => junction.movements.get(at)?.red_amber else 0
     :clearance(at) => junction.clearances.get(at)?.seconds else 0
     :min_green(at) => junction.movements.get(at)?.min_green else 0
     :stage_green(at) => junction.stages.get(at)?.min_green else 0
@@ -78,6 +79,10 @@ pub spec fn is_last_green(junction: Junction, needs: [Need], movement: Int, stag
 // and then a green of the movement that waits.
 pub spec fn follows_warning(junction: Junction, needs: [Need], from: Int, to: Int) -> Bool {
   match needs {
+    [:warning(leaving), :red(entering), :red_amber(at), ..] => (leaving == entering
+        and at == entering)
+      and stops_after(junction, from, leaving)
+      and is_last_green(junction, needs[3..], entering, to)
     [:warning(leaving), :red(entering), ..] => leaving == entering
       and stops_after(junction, from, leaving)
       and is_last_green(junction, needs[2..], entering, to)
@@ -165,14 +170,16 @@ fn check_link(junction: Junction, link: Requirement) -> Bool {
 fn check_wait(junction: Junction, needs: [Need], from: Size, to: Size) -> Bool {
   claim if result { follows_warning(junction, needs, from, to) }
 
-  [:warning(leaving), wait, ..] = needs else return false
-  entering = match wait {
-    :red(at) if at == leaving => at
-    :clearance(at) if junction.clearances[at].from == leaving => junction.clearances[at].to
+  [:warning(leaving), ..] = needs else return false
+  (entering, green) = match needs[1..] {
+    [:red(at), :red_amber(again), ..] if at == leaving and again == leaving => (at, needs[3..])
+    [:red(at), ..] if at == leaving => (at, needs[2..])
+    [:clearance(at), ..] if junction.clearances[at].from == leaving =>
+      (junction.clearances[at].to, needs[2..])
     else => return false
   }
 
-  stops(junction, from, leaving) and check_green(junction, needs[2..], entering, to)
+  stops(junction, from, leaving) and check_green(junction, green, entering, to)
 }
 
 fn check_green(junction: Junction, needs: [Need], movement: Size, stage: Size) -> Bool {

@@ -68,6 +68,26 @@ test "a link can't leave out a head start, or count an early end that isn't its 
   expect not is_real_if_early(2, 1, 30, [:min_green(0), :early_end(1, 0), :early_end(1, 0)])
 }
 
+// The bus has 4 s of red-amber, and the turn has 2.
+fn is_real_if_red_amber(from: Size, to: Size, seconds: Int, needs: [Need]) -> Bool {
+  text = three_stages
+    .replace("vehicle bus", "vehicle bus red-amber 4")
+    .replace("vehicle turn", "vehicle turn red-amber 2")
+  check_link(description.read(text), link_of(from, to, seconds, needs))
+}
+
+test "red-amber only counts between a movement's own red and its green" {
+  expect is_real_if_red_amber(1, 1, 10, [:warning(1), :red(1), :red_amber(1), :min_green(1)])
+  expect not is_real_if_red_amber(1, 1, 12, [:warning(1), :red(1), :red_amber(0), :min_green(1)])
+  expect not is_real_if_red_amber(0, 1, 7, [:red_amber(1), :min_green(1)])
+  expect not is_real_if_red_amber(2, 1, 33, [
+    :warning(2),
+    :clearance(1),
+    :red_amber(0),
+    :min_green(0),
+  ])
+}
+
 test "a chain has to close, and to be too long for a cycle that's a second shorter" {
   junction = description.read(three_stages)
   to_walk = link_of(1, 2, 16, [:warning(0), :clearance(0), :stage_green(2)])

@@ -65,7 +65,8 @@ fn may_show(stage: Stage, m: Int, seconds_left: Int) -> Bool {
 }
 
 fn may_start(junction: Junction, stopped_for: [Int], m: Int) -> Bool {
-  stopped_for[m] > junction.movements[m].warning and junction.clearances.all(c => {
+  movement = junction.movements[m]
+  stopped_for[m] > movement.warning + movement.red_amber and junction.clearances.all(c => {
     c.to != m or stopped_for[c.from] >= junction.movements[c.from].warning + c.seconds
   })
 }
@@ -119,6 +120,7 @@ fn holds_up(junction: Junction, lengths: [Int], stage: Int, m: Int) -> Bool {
 
 test "a worked-out early end holds up nothing, and would with a second less" (seed: u32) {
   longest = 6
+  may_show_red_amber = each(false, true)
   for variant in 0..5 {
     drawn = samples.draw(
       seed +% u32(variant),
@@ -126,6 +128,7 @@ test "a worked-out early end holds up nothing, and would with a second less" (se
       most_movements: 8,
       longest: longest,
       may_end_early: true,
+      may_show_red_amber: may_show_red_amber,
     ).junction
     tightest = compile(samples.with_spare(drawn, 0)).plan.lengths()
 
@@ -151,6 +154,7 @@ test "no lengths work in a cycle that's called too short" (seed: u32) {
     most_movements: 5,
     longest: 5,
     may_end_early: each(false, true),
+    may_show_red_amber: each(false, true),
   ).junction
   shortest = shortest_cycle(junction)
   expect any_lengths_work(junction, [], shortest)
@@ -164,6 +168,7 @@ test "a stage of weight 0 has no second that a stage with a weight could take" (
     most_movements: 8,
     longest: 15,
     may_end_early: each(false, true),
+    may_show_red_amber: each(false, true),
   ).junction
   junction = samples.with_spare(drawn, 0)
   lengths = compile(junction).plan.lengths()
@@ -195,6 +200,7 @@ test "beyond its own needs, a stage is only a second ahead of another if it must
     most_movements: 5,
     longest: longest,
     may_end_early: each(false, true),
+    may_show_red_amber: each(false, true),
   ).junction
   junction = samples.with_spare(drawn, 0)
   needed = compile(junction).plan.needed
@@ -222,6 +228,7 @@ test "the requirements that are blamed add up to the shortest cycle" (seed: u32)
     most_movements: 8,
     longest: 15,
     may_end_early: each(false, true),
+    may_show_red_amber: each(false, true),
   ).junction
   _ = compile(junction) catch too_short {
     chain = too_short.chain
@@ -246,6 +253,7 @@ test "a large junction gets a table in its shortest cycle, and none in less" (
     most_movements: 16,
     longest: longest,
     may_end_early: each(false, true),
+    may_show_red_amber: each(false, true),
   ).junction
   shortest = shortest_cycle(drawn)
   expect compile(Junction { ..drawn, cycle: shortest }).plan.spare.all(share => share == 0)

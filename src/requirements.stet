@@ -10,7 +10,8 @@ import ./ring { Gap }
 // One time that has to pass. Each case holds positions in the Junction's lists.
 pub type Need =
   | warning(movement: Size)
-  | red(movement: Size)  // between a movement's warning and its own next green
+  | red(movement: Size)  // between a movement's warning and its own next red-amber or green
+  | red_amber(movement: Size)
   | clearance(clearance: Size)
   | min_green(movement: Size)
   | stage_green(stage: Size)
@@ -23,6 +24,7 @@ pub fn Need.seconds(self, junction: Junction) -> Int {
   match self {
     :warning(movement) => junction.movements[movement].warning
     :red(_) => min_red
+    :red_amber(movement) => junction.movements[movement].red_amber
     :clearance(clearance) => junction.clearances[clearance].seconds
     :min_green(movement) => junction.movements[movement].min_green
     :stage_green(stage) => junction.stages[stage].min_green
@@ -73,7 +75,10 @@ fn waits(junction: Junction, movement: Size, first: Size) -> List<Wait> {
     found.push(wait_for(junction, clearance.from, :clearance(index), before: first))
   }
 
-  found.push(wait_for(junction, movement, :red(movement), before: first))
+  // Red-amber runs alongside the other waits, and only has to follow the movement's own red.
+  var own = wait_for(junction, movement, :red(movement), before: first)
+  if junction.movements[movement].red_amber > 0 { own.needs.push(:red_amber(movement)) }
+  found.push(own)
 
   // The first of equal waits gets the blame. One that was worked out to match another mustn't.
   found.sort_by(wait => wait.is_worked_out(junction))

@@ -35,6 +35,7 @@ fn describe(junction: Junction, need: Need) -> (Int, Text) {
   match need {
     :warning(at) => (movements[at].line, "warning of {movements[at].name}")
     :red(at) => (movements[at].line, "red before {movements[at].name} is green again")
+    :red_amber(at) => (movements[at].line, "red-amber of {movements[at].name}")
     :min_green(at) => (movements[at].line, "minimum green of {movements[at].name}")
     :stage_green(at) =>
       (junction.stages[at].line, "minimum green of stage {junction.stages[at].name}")

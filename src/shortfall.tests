@@ -54,6 +54,27 @@ test "a movement has to reach red before its next green" {
       """
 }
 
+test "red-amber comes after that red, and isn't trimmed to fit" {
+  expect explanation("""
+    cycle 16
+    vehicle a min-green 2 warning 9 red-amber 4
+    vehicle b min-green 1 warning 0
+    stage one min-green 3: a
+    stage two: b
+    """)
+    == """
+      a cycle of 16 s is too short, and 17 s is the least that works
+
+      The longest chain of requirements that have to follow one another is:
+      Seconds  Line  Requirement                  Then ends
+            9     2  warning of a
+            1     2  red before a is green again
+            4     2  red-amber of a
+            3     4  minimum green of stage one   stage one
+           17        in all, in one cycle
+      """
+}
+
 test "overlapping greens can chain through two cycles" {
   expect explanation("""
     cycle 30
@@ -156,7 +177,8 @@ fn asks_for(line: Str, reason: [Str], seconds: Int) -> Bool {
   words = line.split(':').first()?.words().list() else return false
   is_stage = words.first() == "stage"
   match reason {
-    ["warning", "of", name] => words[1] == name and words[4..] == ["warning", "{seconds}"]
+    ["warning", "of", name] => words[1] == name and words[4..6] == ["warning", "{seconds}"]
+    ["red-amber", "of", name] => words[1] == name and words[6..] == ["red-amber", "{seconds}"]
     ["red", "before", name, "is", "green", "again"] => words[1] == name and seconds == 1
     ["minimum", "green", "of", name] => words[1..4] == [name, "min-green", "{seconds}"]
     ["minimum", "green", "of", "stage", name] =>
@@ -183,6 +205,7 @@ test "each row quotes its line of the description, and the rows add up" (seed: u
     most_movements: 12,
     longest: each(4, 15, 300),
     may_end_early: each(false, true),
+    may_show_red_amber: each(false, true),
   )
   shortest = samples.shortest_cycle(sample.junction)
   if shortest == 1 { return }
