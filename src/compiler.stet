@@ -18,6 +18,8 @@ pub fn compile(junction: Junction) -> Timing {
 
   claim if succeeds { safety.greens_are_complete(junction, result.table) }
   claim if succeeds { safety.warnings_follow_greens(junction, result.table) }
+  claim if succeeds { safety.greens_follow_red_amber(junction, result.table) }
+  claim if succeeds { safety.red_amber_leads_to_green(junction, result.table) }
   claim if succeeds { safety.shared_stay_green(junction, result.table) }
   claim if succeeds { safety.stages_run_in_order(junction, result.table) }
 
@@ -51,6 +53,7 @@ pub fn compile(junction: Junction) -> Timing {
   if not safety.check_cycle(junction, table) { panic("the intervals don't fill the cycle") }
   if not safety.check_clearances(junction, table) { panic("the table breaks a clearance") }
   if not safety.check_greens(junction, table) { panic("the table breaks a green or a warning") }
+  if not safety.check_red_amber(junction, table) { panic("the table misplaces red-amber") }
   if not safety.check_stages(junction, table) { panic("the table doesn't follow the stages") }
   if not safety.check_lengths(table, lengths) { panic("the table doesn't follow the plan") }
   Timing { plan: chosen, table }

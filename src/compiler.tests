@@ -1,7 +1,7 @@
 // Compares the compiler with a model: a controller that steps through the stages a second at a
 // time, and a search that tries every length for every stage. The model calls none of the
 // compiler's code.
-import ./junction { Stage }
+import ./junction { Movement, Stage }
 import ./samples { shortest_cycle }
 import ./timetable { Light }
 
@@ -9,7 +9,23 @@ import ./timetable { Light }
 // of these lengths would cut a minimum green short.
 fn run_controller(junction: Junction, lengths: [Int]) -> List<List<Light>>? {
   (seconds, origin) = try run_laps(junction, lengths)
-  seconds[origin..] + seconds[..origin]
+  with_red_amber(junction, seconds[origin..] + seconds[..origin])
+}
+
+// Pencils red-amber into a finished cycle, just before each second in which a movement turns green.
+fn with_red_amber(junction: Junction, seconds: [List<Light>]) -> List<List<Light>> {
+  var penciled = copy seconds
+  for m, movement in junction.movements {
+    for second, lights in seconds {
+      was_green = seconds[(second - 1).floor_mod(seconds.size)][m] == :green
+      if was_green or lights[m] != :green { continue }
+      for earlier in second - movement.red_amber..second {
+        penciled[earlier.floor_mod(seconds.size)][m] = :red_amber
+      }
+    }
+  }
+
+  penciled
 }
 
 // Returns the lights from the end of the last stage, and how long the first takes to be all green.
@@ -84,8 +100,13 @@ fn any_lengths_work(junction: Junction, chosen: [Int], remaining: Int) -> Bool {
   false
 }
 
+fn by_second(table: [Interval]) -> List<List<Light>> {
+  table.flat_map(row => List.filled(row.end - row.start, row.lights))
+}
+
 test "the table is what a controller would show" (seed: u32, spare: u8) {
   may_end_early = each(false, true)
+  may_show_red_amber = each(false, true)
   for variant in 0..10 {
     drawn = samples.draw(
       seed +% u32(variant),
@@ -93,14 +114,34 @@ test "the table is what a controller would show" (seed: u32, spare: u8) {
       most_movements: 8,
       longest: 15,
       may_end_early: may_end_early,
+      may_show_red_amber: may_show_red_amber,
     ).junction
     junction = samples.with_spare(drawn, spare % 30 * (variant % 2))
     timing = compile(junction)
     expect timing.plan.needed.sum() == shortest_cycle(drawn)
 
-    seconds = timing.table.flat_map(row => List.filled(row.end - row.start, row.lights))
-    expect run_controller(junction, timing.plan.lengths()) == seconds
+    expect run_controller(junction, timing.plan.lengths()) == by_second(timing.table)
   }
+}
+
+// Every stage here is longer than any red-amber with its warning, so no green has to wait for one.
+test "red-amber that has room only takes the place of red" (seed: u32) {
+  longest = 6
+  drawn = samples.draw(
+    seed,
+    most_stages: 6,
+    most_movements: 8,
+    longest: longest,
+    may_end_early: each(false, true),
+    may_show_red_amber: true,
+  ).junction
+  stages = drawn.stages.map(stage => Stage { ..stage, min_green: 2 * longest + 1 })
+  junction = samples.with_spare(Junction { ..drawn, stages }, each(0, 7))
+  movements = junction.movements.map(movement => Movement { ..movement, red_amber: 0 })
+  plain = compile(Junction { ..junction, movements })
+  timing = compile(junction)
+  expect timing.plan == plain.plan
+  expect by_second(timing.table) == with_red_amber(junction, by_second(plain.table))
 }
 
 // Returns the greens that a controller shows during one stage and the change into it.

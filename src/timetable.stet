@@ -53,7 +53,7 @@ type Layout {
 }
 
 type StageTimes { start: Int, all_green: Int, end: Int }
-type Green { start: Int, seconds: Int, warning: Int }
+type Green { start: Int, seconds: Int, warning: Int, red_amber: Int }
 
 fn Layout.new(junction: Junction, lengths: [Int]) -> Layout {
   var stages = List<StageTimes>(), start = 0
@@ -81,7 +81,8 @@ fn Layout.add(edit self, junction: Junction, run: Run) {
   end = @stages[run.last].end - junction.stages[run.last].early_seconds(run.movement)
   seconds = @since(start, end)
   warning = junction.movements[run.movement].warning
-  @greens[run.movement].push(Green { start, seconds, warning })
+  red_amber = junction.movements[run.movement].red_amber
+  @greens[run.movement].push(Green { start, seconds, warning, red_amber })
 }
 
 // Returns the seconds from one moment until the cycle next reaches another.
@@ -92,6 +93,7 @@ fn Layout.moments(self) -> List<Int> {
   var moments = @stages.map(times => times.end)
   for greens in @greens {
     for green in greens {
+      moments.push(green.start - green.red_amber)
       moments.push(green.start)
       moments.push(green.start + green.seconds)
       moments.push(green.start + green.seconds + green.warning)
@@ -107,6 +109,7 @@ fn Layout.light(self, greens: [Green], moment: Int) -> Light {
     elapsed = @since(green.start, moment)
     if elapsed < green.seconds { return :green }
     if elapsed < green.seconds + green.warning { return :warning }
+    if elapsed >= @cycle - green.red_amber { return :red_amber }
   }
 
   :red

@@ -3,7 +3,8 @@ import ./description
 // Writes each interval as its start, its stage, a > if it's a change, and a letter for each light.
 fn sketch(text: Str, lengths: [Int]) -> List<Text> {
   lay_out(description.read(text), lengths).map(interval => {
-    lights = interval.lights.map(light => light.name[..1]).join("")
+    lights =
+      interval.lights.map(light => if light == :red_amber { "+" } else { light.name[..1] }).join("")
     "{interval.start} {if interval.is_change { ">" } else { "" }}{interval.stage} {lights}"
   })
 }
@@ -59,4 +60,36 @@ test "a warning and its clearance run on through a short stage" {
 
 test "one stage is green all the time" {
   expect sketch("cycle 9\nvehicle a min-green 20 warning 3\nstage only: a", [9]) == ["0 0 g"]
+}
+
+test "red-amber runs back through a stage and across the end of the cycle, and delays nothing" {
+  expect sketch(
+    """
+      cycle 30
+      vehicle a min-green 5 warning 3
+      vehicle b min-green 5 warning 3 red-amber 16
+      clearance a <-> b 2
+      stage one: a
+      stage two: b
+      """,
+    [15, 15],
+  ) == ["0 0 g+", "10 >1 w+", "13 >1 r+", "15 1 rg", "25 >0 rw", "28 >0 rr", "29 >0 r+"]
+}
+
+test "a green waits for its own warning, a second of red and its red-amber" {
+  expect sketch(
+    """
+      cycle 14
+      vehicle a min-green 5 warning 3 red-amber 2
+      vehicle b min-green 2 warning 0
+      stage one: a
+      stage two: b
+      """,
+    [12, 2],
+  ) == ["0 0 gr", "8 1 wg", "10 >0 wr", "11 >0 rr", "12 >0 +r"]
+}
+
+test "a vehicle that's always green has no red-amber, however long" {
+  text = "cycle 9\nvehicle a min-green 1 warning 3 red-amber 999999999\nstage one: a\nstage two: a"
+  expect sketch(text, [4, 5]) == ["0 0 g", "4 1 g"]
 }
