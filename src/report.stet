@@ -23,7 +23,9 @@ pub fn review(junction: Junction, timing: Timing, add: fn([u8]) fails io.Error) 
   add("\n{interval_table(junction, timing.table)}")
   pairs = assumed_compatible(junction)
   if not pairs.is_empty() { add("\nCheck {what_to_check}\n{pairs}\n") }
-  add("\nSecond by second: G is green, a is amber, f is flashing and . is red")
+  has_red_amber = junction.movements.any(movement => movement.red_amber > 0)
+  red_amber = if has_red_amber { ", + is red-amber" } else { "" }
+  add("\nSecond by second: G is green, a is amber, f is flashing{red_amber} and . is red")
   for start in 0..junction.cycle by seconds_per_row {
     add("\n{chart(junction, timing.table, start, min(start + seconds_per_row, junction.cycle))}")
   }

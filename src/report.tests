@@ -9,6 +9,7 @@ fn timed(seed: u32, spare: Int, longest: Int) -> (Junction, Timing) {
     most_movements: 8,
     longest: longest,
     may_end_early: each(false, true),
+    may_show_red_amber: each(false, true),
   ).junction
   junction = samples.with_spare(drawn, spare)
   (junction, compiler.compile(junction))
@@ -57,7 +58,7 @@ fn expect_block(junction: Junction, table: [Interval], lines: [Text], start: Int
     var row = movement.name.pad_end(margin)
     for second in start..end {
       word = word_for(movement.kind, interval_at(table, second).lights[m])
-      row.add(if word == "red" { "." } else { word[..1] })
+      row.add(if word == "red" { "." } else if word == "red-amber" { "+" } else { word[..1] })
     }
 
     expect lines[1 + m] == row
@@ -123,7 +124,13 @@ test "the chart shows each second's lights, through the whole cycle" (seed: u32,
 }
 
 test "the chart is right wherever a light changes in the longest cycle" (seed: u32) {
-  drawn = samples.draw(seed, most_stages: 7, most_movements: 8, longest: 15).junction
+  drawn = samples.draw(
+    seed,
+    most_stages: 7,
+    most_movements: 8,
+    longest: 15,
+    may_show_red_amber: each(false, true),
+  ).junction
   junction = Junction { ..drawn, cycle: 999_999_999 }
   table = compiler.compile(junction).table
   for interval in table {
