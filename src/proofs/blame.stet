@@ -25,6 +25,7 @@ spec fn is_timed(junction: Junction, table: [Interval], spans: [Span]) -> Bool {
   safety.fills_cycle(junction, table)
     and safety.clearances_hold(junction, table)
     and safety.greens_are_complete(junction, table)
+    and safety.greens_follow_red_amber(junction, table)
     and safety.spans_are_in_order(junction, spans)
     and safety.lights_follow_spans(junction, table, spans)
 }
@@ -80,6 +81,12 @@ proof fn wait_fits(
   }
 
   match needs {
+    [:warning(leaving), :red(_), :red_amber(_), ..] => {
+      ended = green_end(junction, spans, from, leaving)
+      wait = junction.movements[leaving].warning + 1 + junction.movements[leaving].red_amber
+      waits_for_red_amber(junction, table, spans, from, leaving)
+      last_green_fits(junction, table, spans, from, to, leaving, needs[3..], ended, wait)
+    }
     [:warning(leaving), :red(_), ..] => {
       ended = green_end(junction, spans, from, leaving)
       wait = junction.movements[leaving].warning + 1
@@ -134,6 +141,31 @@ proof fn waits_for_red(
     not shows_at(junction, table, movement, :green, time)
   } by {
     warning_then_red(junction, table, movement, ended, time)
+  }
+}
+
+proof fn waits_for_red_amber(
+  junction: Junction,
+  table: [Interval],
+  spans: [Span],
+  stage: Int,
+  movement: Int,
+) {
+  require is_timed(junction, table, spans), 0 <= stage < spans.size
+  require stops_after(junction, stage, movement)
+
+  spec ended = green_end(junction, spans, stage, movement)
+  spec warning = junction.movements[movement].warning
+  spec wait = warning + 1 + junction.movements[movement].red_amber
+  claim is_held(junction, table, movement, ended, wait)
+
+  green_stops(junction, table, spans, stage, movement, 0)
+  waits_for_red(junction, table, spans, stage, movement)
+  warning_then_red(junction, table, movement, ended, ended + warning)
+  prove every time in ended + warning..ended + wait {
+    not shows_at(junction, table, movement, :green, time)
+  } by {
+    red_amber_waits(junction, table, movement, ended + warning, time)
   }
 }
 
@@ -290,6 +322,11 @@ proof fn seconds_apart(junction: Junction, from: Int, to: Int) {
   claim second_of(junction, to) == (second_of(junction, from) + (to - from)) % junction.cycle
 }
 
+proof fn seconds_back(junction: Junction, time: Int, seconds: Int) {
+  claim second_of(junction, time - seconds)
+    == (second_of(junction, time) - seconds).floor_mod(junction.cycle)
+}
+
 spec fn interval_at(junction: Junction, table: [Interval], time: Int) -> Int {
   table.find_where(interval => second_of(junction, time) < interval.end) else 0
 }
@@ -388,6 +425,35 @@ proof fn warning_then_red(
   }
 }
 
+// A green that began this soon after a second of red would need that second for its red-amber.
+proof fn red_amber_waits(
+  junction: Junction,
+  table: [Interval],
+  movement: Int,
+  red: Int,
+  time: Int,
+) {
+  require safety.fills_cycle(junction, table), safety.greens_follow_red_amber(junction, table)
+  require 0 <= movement < junction.movements.size, shows_at(junction, table, movement, :red, red)
+
+  spec seconds = junction.movements[movement].red_amber
+
+  require red <= time <= red + seconds
+
+  claim not shows_at(junction, table, movement, :green, time)
+
+  decreases time - red
+
+  if time > red {
+    red_amber_waits(junction, table, movement, red, time - 1)
+    if shows_at(junction, table, movement, :green, time) {
+      steps_on(junction, table, time)
+      seconds_back(junction, time, seconds)
+      shows_until(junction, table, movement, :red_amber, time - seconds, seconds, red)
+    }
+  }
+}
+
 proof fn clearance_waits(junction: Junction, table: [Interval], at: Int, lit: Int, time: Int) {
   require safety.fills_cycle(junction, table), safety.clearances_hold(junction, table)
   require 0 <= at < junction.clearances.size
@@ -395,6 +461,7 @@ proof fn clearance_waits(junction: Junction, table: [Interval], at: Int, lit: In
   spec clearance = junction.clearances[at]
 
   require not shows_at(junction, table, clearance.from, :red, lit),
+    not shows_at(junction, table, clearance.from, :red_amber, lit),
     lit <= time <= lit + clearance.seconds
 
   claim not shows_at(junction, table, clearance.to, :green, time)
