@@ -219,12 +219,23 @@ pub spec fn red_amber_leads_to_green(junction: Junction, table: [Interval]) -> B
   every index, movement in junction.movements {
     every interval in table {
       if interval.shows(index, :red_amber) {
-        any green in table {
-          green.shows(index, :green) and every second in interval.start..interval.end {
-            elapsed(junction, second, green.start) <= movement.red_amber
-          }
-        }
+        green_is_near(junction, table, index, interval, movement.red_amber)
       }
+    }
+  }
+}
+
+// From each second of an interval, a movement is green within `seconds`.
+pub spec fn green_is_near(
+  junction: Junction,
+  table: [Interval],
+  movement: Int,
+  interval: Interval,
+  seconds: Int,
+) -> Bool {
+  any green in table {
+    green.shows(movement, :green) and every second in interval.start..interval.end {
+      elapsed(junction, second, green.start) <= seconds
     }
   }
 }
@@ -337,15 +348,22 @@ fn check_stray_red_amber(junction: Junction, table: [Interval]) -> Bool {
   proved require fills_cycle(junction, table)
   claim if result { red_amber_leads_to_green(junction, table) }
 
-  for interval in table {
-    for index, movement in junction.movements {
-      if not interval.shows(index, :red_amber) { continue }
-      leads_to_green = table.any(green => {
-        lap = if interval.end <= green.start { 0 } else { junction.cycle }
-        green.start + lap - interval.start <= movement.red_amber and green.shows(index, :green)
-      })
+  for index, movement in junction.movements {
+    // Going backward, this is the next green. At the end of the table, it's the cycle's first.
+    var next = table.find_where(interval => interval.shows(index, :green)) else 0
+    for at, interval in reverse table {
+      invariant every done in table[at..] {
+        if done.shows(index, :red_amber) {
+          green_is_near(junction, table, index, done, movement.red_amber)
+        }
+      }
 
-      if not leads_to_green { return false }
+      if interval.shows(index, :green) { next = at }
+      if not interval.shows(index, :red_amber) { continue }
+      green = table[next]
+      lap = if interval.end <= green.start { 0 } else { junction.cycle }
+      is_near = green.start + lap - interval.start <= movement.red_amber
+      if not (green.shows(index, :green) and is_near) { return false }
     }
   }
 
