@@ -100,3 +100,29 @@ code=0
 grep -qF '5999999994 s is the least that works' err
 grep -q '^ *1999999998  *8  early end of a' err
 [ "$(grep -c 'early end of a' err)" -eq 1 ]  # It holds up nothing, so its clearance isn't blamed.
+
+# In the first junction, the even movements get up to 116 s of red-amber, which reaches back through
+# earlier stages. No green moves, and the chart has just those seconds of + before each one.
+awk '$1 == "vehicle" && NR % 2 == 0 { $0 = $0 " red-amber " 2 * (NR - 2) } { print }' large > readied
+"$PROGRAM" --csv readied | sed 's/red-amber/red/g' | cmp - table
+"$PROGRAM" readied | awk '
+  /^Second by second/ { in_chart = 1 }
+  in_chart && /^m/ { row[substr($1, 2)] = row[substr($1, 2)] $2 }
+  END {
+    for (m = 0; m < 60; m++) {
+      seconds = m % 2 ? 0 : 2 * m
+      if (!match(row[m] row[m], /\.\+*G/) || RLENGTH != seconds + 2) exit 1
+      if (gsub(/\+/, "", row[m]) != seconds) exit 1
+    }
+  }'
+
+# The longest red-amber fits in no cycle, and one that fills the longest cycle is laid out at once.
+sed 's/vehicle a/& red-amber 999999999/' long > unready
+code=0
+"$PROGRAM" unready 2> err || code=$?
+[ "$code" -eq 1 ]
+grep -qF '1000000008 s is the least that works' err
+grep -q '^ *999999999  *2  red-amber of a' err
+sed 's/red-amber 999999999/red-amber 999999990/' unready | "$PROGRAM" | head -n 20 > out
+grep -qF 'Cycle of 999999999 s: 999999999 s needed, 0 s spare' out
+grep -q '^a  *GGGGGaaa\.++' out
