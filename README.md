@@ -107,6 +107,27 @@ The walk needs 10 s to clear and the side road needs 5, so the review has these:
 - In a "too short" chain, `early end of NAME` is positive where it lengthens the chain, and negative
   where it shortens it.
 
+## Red and amber before a green
+
+    vehicle road min-green 7 warning 3 red-amber 2
+
+A vehicle with this setting shows red-amber for that many seconds just before each of its greens. The
+settings may come in any order, `red-amber 0` is the same as none, and a pedestrian can't have it. The
+intervals and the CSV say `red-amber`, and the chart has `+`. With that line, the first junction above has:
+
+    Second by second: G is green, a is amber, f is flashing, + is red-amber and . is red
+          0         10        20
+    road  GGGGGGGGGGGGGaaa............++
+    walk  ..................GGGGGGfffff.
+
+- The seconds may fall in an earlier stage, or run back across the end of the cycle. There are none where
+  a movement stays green from one stage into the next.
+- Traffic is still stopped, so red-amber counts as red in a clearance and adds nothing to one. It may
+  show whatever the other movements are showing.
+- It comes after the vehicle's own warning and at least a second of plain red. If its greens are too
+  close together for that, the green waits and the least cycle may rise. A "too short" chain shows those
+  seconds as `red-amber of NAME`.
+
 ## How sure is the answer?
 
 **Checked on every run.** Each table and each "too short" is checked against the description before
@@ -121,16 +142,18 @@ It's proved that a table which passes keeps these rules in every second, across 
   ends, and no other green ends before its stage. In a change, only the next stage's movements may be
   green. Each interval names the stage or the change that it's really in.
 - A movement allowed in consecutive stages stays green between them.
-- Every green lasts its minimum, and is followed by exactly its warning and then by red. No warning
-  shows at any other time.
+- Every green lasts its minimum, and is followed by exactly its warning and then by plain red. No
+  warning shows at any other time.
+- Every green comes straight after exactly its movement's seconds of red-amber, which shows at no other
+  time.
 - Each stage's intervals add up to its needed and its spare seconds.
 
 It's proved of a "too short" which passes, for any number of stages:
-- No table could keep the first five of those rules in your cycle, or in any cycle below the one that's
+- No table could keep the first six of those rules in your cycle, or in any cycle below the one that's
   named as the least. The same goes for any cycle below a table's needed seconds.
 - Each requirement in the chain is one that you gave, an early end that you had worked out, or the second
-  of red before a movement's next green. They follow one another around the cycle, and together overrun
-  any cycle below that least.
+  of red after a movement's warning. They follow one another around the cycle, and together overrun any
+  cycle below that least.
 
 So "too short" is about your stages as written, in which a green can't outlast its last stage, and
 ends before it by just what its `early` line asks. Other stages or early ends might fit.
@@ -150,6 +173,8 @@ with `by`.
   it's above the limit of 999,999,999.
 - That each movement turns green as soon as it may, against a model controller. So it's only tested that,
   in the table itself, a worked-out early end delays no green of the next stage.
+- That red-amber moves no green and changes no stage's seconds, where every stage is longer than any
+  warning, second of red and red-amber together.
 - That each stage first gets what it needs by itself, and that the further seconds which a shared green
   or a long clearance needs are divided by weight, to within a second, as far as overlapping
   requirements allow. Who gets an odd second is tested by examples alone.
