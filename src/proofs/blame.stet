@@ -90,6 +90,8 @@ proof fn wait_fits(
     [:warning(leaving), :red(_), ..] => {
       ended = green_end(junction, spans, from, leaving)
       wait = junction.movements[leaving].warning + 1
+
+      // The warning ends in a second of red, so the movement can't be green again before that.
       waits_for_red(junction, table, spans, from, leaving)
       last_green_fits(junction, table, spans, from, to, leaving, needs[2..], ended, wait)
     }
