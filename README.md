@@ -131,50 +131,53 @@ intervals and the CSV say `red-amber`, and the chart has `+`. With that line, th
 ## How sure is the answer?
 
 **Checked on every run.** Each table and each "too short" is checked against the description before
-it's printed, and the program stops with neither if a check fails. The code that finds them isn't
-proved, but the checks are.
+it's printed. If a check fails, the program stops and prints neither. The checks are proved, but the
+code that finds the answer isn't.
 
-It's proved that a table which passes keeps these rules in every second, across the end of the cycle too:
-- Conflicting movements are never green together, and every clearance holds.
-- The intervals leave no gap, and add up exactly to the cycle.
-- The lights run through the stages once each and in order. Each stage's movements are green together
-  for its minimum, with no other green. One that ends early does so exactly its seconds before the stage
-  ends, and no other green ends before its stage. In a change, only the next stage's movements may be
-  green. Each interval names the stage or the change that it's really in.
-- A movement allowed in consecutive stages stays green between them.
-- Every green lasts its minimum, and is followed by exactly its warning and then by plain red. No
-  warning shows at any other time.
-- Every green comes straight after exactly its movement's seconds of red-amber, which shows at no other
-  time.
-- Each stage's intervals add up to its needed and its spare seconds.
+A table that passes keeps these rules in every second, across the end of the cycle too:
+1. Movements with a clearance between them are never green together, and every clearance holds.
+2. The intervals leave no gap, and add up exactly to the cycle.
+3. The stages run once each and in order. A stage's movements are green together for its minimum, with
+   no other green. Each then stays green until the stage ends, or until exactly its early end. In a
+   change, only the next stage's movements may be green. Each interval's lights fit the stage or the
+   change that it names.
+4. A movement allowed in consecutive stages stays green between them.
+5. Every green lasts its minimum, and is followed by exactly its warning and then by plain red. No
+   warning shows at any other time.
+6. Every green comes straight after exactly its movement's seconds of red-amber, which shows at no other
+   time.
+7. Each stage's intervals add up to its needed and its spare seconds. No cycle shorter than the total of
+   the needed seconds could keep rules 1 to 6.
 
-It's proved of a "too short" which passes, for any number of stages:
-- No table could keep the first six of those rules in your cycle, or in any cycle below the one that's
-  named as the least. The same goes for any cycle below a table's needed seconds.
-- Each requirement in the chain is one that you gave, an early end that you had worked out, or the second
+When a "too short" passes:
+- No table could keep rules 1 to 6 in your cycle, or in any cycle below the one that it names as the least.
+- Each requirement in its chain is one that you gave, an early end that you had worked out, or the second
   of red after a movement's warning. They follow one another around the cycle, and together overrun any
   cycle below that least.
 
-So "too short" is about your stages as written, in which a green can't outlast its last stage, and
-ends before it by just what its `early` line asks. Other stages or early ends might fit.
+So "too short" is about your stages and early ends as written. Others might fit.
 
-**Proved.** The stages' needed and spare seconds add up to the cycle, and each stage's share of the
-spare seconds is less than a second from what its weight asks for. The code that prints is given the
-junction that was read, and the table or the chain that passed its checks. Before a CSV begins, the
-pairs that were found to share no stage and have no clearance are sent to standard error. The headings
-that a CSV is given all differ, which is checked before each one.
-
-The seconds that are worked out for an early end are the fewest for which no clearance from it into the
-next stage outlasts the wait that's there anyway. Working them out changes no seconds that you gave
-with `by`.
+**Proved.**
+- The stages' needed and spare seconds add up to the cycle, and each stage's share of the spare seconds
+  is less than a second from what its weight asks for. Which stages get the needed seconds is only tested.
+- An early end without `by` gets the fewest seconds for which no movement of the next stage has to wait
+  longer for it than for the stage's end and the stage's other movements. Any of those that's also being
+  worked out is left out. Seconds that you gave with `by` aren't changed.
+- The code that prints is given the junction that was read, and the answer that passed its checks.
+- Before a CSV begins, the pairs that were found to share no stage and have no clearance are sent to
+  standard error. If that can't be written, you get the CSV without them.
+- A CSV's headings all differ, which is checked before each one.
 
 **Only tested,** by examples and on random junctions:
 - That no check ever stops the program, and that the cycle named as the least does get a table, unless
   it's above the limit of 999,999,999.
-- That each movement turns green as soon as it may, against a model controller. So it's only tested that,
-  in the table itself, a worked-out early end delays no green of the next stage.
-- That red-amber moves no green and changes no stage's seconds, where every stage is longer than any
-  warning, second of red and red-amber together.
+- That each movement turns green as soon as it may, and then stays green for the rest of the change,
+  against a model controller. So it's only tested that, in the table itself, a worked-out early end
+  delays no green of the next stage.
+- That the table stops saying `to STAGE` as soon as all of that stage's movements are green.
+- That red-amber which has room moves no green and changes no stage's seconds. This is tested only where
+  every stage's own `min-green` is longer than any warning, second of red and red-amber together.
+  **Otherwise greens can move, even in a long cycle.** REVIEWS.md has an example.
 - That each stage first gets what it needs by itself, and that the further seconds which a shared green
   or a long clearance needs are divided by weight, to within a second, as far as overlapping
   requirements allow. Who gets an odd second is tested by examples alone.
