@@ -1,9 +1,7 @@
 # Notes
 
 ## Open questions about the spec
-- May amber run straight into red-amber, when a vehicle's greens are close together? The ticket doesn't
-  say. Rule 5 asks for red after every warning, so the second of plain red is kept, and the red-amber
-  comes after it. That can cost one more second of cycle than going without it would.
+None.
 
 ## Rules that must always hold
 1. Conflicting movements are never green together.
@@ -22,8 +20,6 @@
 12. Each green of a vehicle with `red-amber` comes straight after exactly its seconds of red-amber, which
     shows at no other time. Rules 1 to 7 hold with red-amber too. It counts as red in a clearance, but
     not as the red of rule 5.
-13. A description with no `red-amber` gets the table or the "too short" that it got before there was
-    such a setting.
 
 ## Other rules
 - Second 0 is the first in which all of the first stage's movements are green.
@@ -33,7 +29,8 @@
   green.
 - Red-amber is never trimmed. If it doesn't fit after the vehicle's own warning and second of red, the
   green waits for it. That wait counts in the needed seconds and the least cycle, as a clearance does,
-  and a "too short" chain shows it as `red-amber of NAME`, after the row for the second of red.
+  even where that moves other greens. A "too short" chain shows it as `red-amber of NAME`, after the row
+  for the second of red.
 - A pedestrian's line is refused even for `red-amber 0`.
 - A warning may run on into the next stage, if it conflicts with nothing there.
 - A movement that every stage allows is green all the time, whatever its minimum.
