@@ -188,6 +188,81 @@ test "a worked-out early end holds up nothing, and would with a second less" (se
   }
 }
 
+fn lengths_between(junction: Junction, ends: [Int]) -> List<Int> {
+  List.filled_by(ends.size, stage => {
+    ends[stage] - if stage == 0 { ends[ends.size - 1] - junction.cycle } else { ends[stage - 1] }
+  })
+}
+
+// Returns whether each movement is green in each second, if the stages end at these times. The
+// clock stays where it is when the last stage ends late, so that two answers can be compared.
+fn greens_for_ends(junction: Junction, ends: [Int]) -> List<List<Bool>>? {
+  (seconds, _) = try run_laps(junction, lengths_between(junction, ends))
+  List.filled_by(seconds.size, second => {
+    seconds[(second - ends[ends.size - 1]).floor_mod(seconds.size)].map(light => light == :green)
+  })
+}
+
+// Returns each second in which a green begins, with its movement.
+fn beginnings(greens: [List<Bool>]) -> List<(Int, Int)> {
+  var found = List<(Int, Int)>()
+  for second, row in greens {
+    for m, is_green in row {
+      if is_green and not greens[(second - 1).floor_mod(greens.size)][m] { found.push((second, m)) }
+    }
+  }
+
+  found
+}
+
+// Moves each end into the change after it, a second at a time, until some green would begin later.
+fn latest_ends(junction: Junction, divided: [Int]) -> List<Int> {
+  greens = greens_for_ends(junction, divided) else panic("the lengths work")
+  var ends = copy divided
+  for index, stage in junction.stages {
+    if stage.weight == 0 { continue }
+    next = junction.stages[(index + 1) % ends.size]
+    while not next.movements.all(m => greens[ends[index] % junction.cycle][m]) {
+      var later = copy ends
+      later[index] += 1
+      tried = greens_for_ends(junction, later) else break
+      if beginnings(tried) != beginnings(greens) { break }
+      ends = later
+    }
+  }
+
+  ends
+}
+
+test "each stage with a weight ends as late as it can, and no green loses by it" (seed: u32) {
+  may_end_early = each(false, true)
+  may_show_red_amber = each(false, true)
+  for variant in 0..6 {
+    drawn = samples.draw(
+      seed +% u32(variant),
+      most_stages: 6,
+      most_movements: 6,
+      longest: 12,
+      may_end_early: may_end_early,
+      may_show_red_amber: may_show_red_amber,
+    ).junction
+    junction = samples.with_spare(drawn, variant)
+    timing = compile(junction)
+    divided = List.filled_by(junction.stages.size, stage => {
+      timing.plan.needed[..stage + 1].sum() + timing.plan.spare[..stage + 1].sum()
+    })
+
+    ends = latest_ends(junction, divided)
+    expect run_controller(junction, lengths_between(junction, ends)) == by_second(timing.table)
+
+    before = greens_for_ends(junction, divided) else panic("the lengths work")
+    after = greens_for_ends(junction, ends) else panic("the lengths work")
+    for second, row in before {
+      for m, was_green in row { expect after[second][m] or not was_green }
+    }
+  }
+}
+
 test "no lengths work in a cycle that's called too short" (seed: u32) {
   junction = samples.draw(
     seed,
