@@ -20,6 +20,10 @@ None.
 12. Each green of a vehicle with `red-amber` comes straight after exactly its seconds of red-amber, which
     shows at no other time. Rules 1 to 7 hold with red-amber too. It counts as red in a clearance, but
     not as the red of rule 5.
+13. No stage with a weight above 0 could end a second further into the change after it without some green
+    beginning later.
+14. Moving a stage's end shortens no green, and every clearance, minimum, warning and red-amber still
+    holds. Rule 6 is about the seconds before the ends move.
 
 ## Other rules
 - Second 0 is the first in which all of the first stage's movements are green.

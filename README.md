@@ -61,6 +61,41 @@ When a stage ends, its movements all begin their warnings together, except those
 allows too and those that ended early. Each of the next stage's movements turns green as soon as its
 own clearances have passed.
 
+## When a change waits for an earlier stage
+
+A change may have to wait for a movement that ended a stage or more ago. So once the needed and the spare
+seconds are divided, each stage's end moves as far into the change after it as it can without any green
+beginning later. The greens that end with the stage, and its early ends, move with it.
+
+    cycle 57
+
+    pedestrian walk  min-green 6   warning 20
+    vehicle    side  min-green 5   warning 3
+    vehicle    road  min-green 20  warning 3
+
+    clearance walk <-> road 4
+    clearance side <-> road 2
+
+    stage cross: walk side
+    stage minor: side
+    stage main weight 4: road
+
+The road has to wait for the walk anyway, so the side road stays green for 14 s more:
+
+    Stage  Weight  Needed  Spare  Moved  Length
+    cross       1      13      0      0      13
+    minor       1       5      0     14      19
+    main        4      39      0    -14      25
+
+          0         10        20        30        40        50
+    walk  GGGGGGffffffffffffffffffff...............................
+    side  GGGGGGGGGGGGGGGGGGGGGGGGGaaa...........................GG
+    road  ..............................GGGGGGGGGGGGGGGGGGGGaaa....
+
+- `Moved` is the seconds that a stage gained, less those that it gave up. The column is there only if some
+  end moves. `Needed`, `Spare` and the weights describe the seconds before the move.
+- The end of a stage of weight 0 stays put, and so does one with no change after it.
+
 ## Ending a movement early
 
     early MOVEMENT in STAGE by SECONDS
@@ -146,8 +181,8 @@ A table that passes keeps these rules in every second, across the end of the cyc
    warning shows at any other time.
 6. Every green comes straight after exactly its movement's seconds of red-amber, which shows at no other
    time.
-7. Each stage's intervals add up to its needed and its spare seconds. No cycle shorter than the total of
-   the needed seconds could keep rules 1 to 6.
+7. Each stage's intervals add up to its needed, its spare and its moved seconds. No cycle shorter than
+   the total of the needed seconds could keep rules 1 to 6.
 
 When a "too short" passes:
 - No table could keep rules 1 to 6 in your cycle, or in any cycle below the one that it names as the least.
@@ -163,7 +198,10 @@ So "too short" is about your stages and early ends as written. Others might fit.
 - An early end without `by` gets the fewest seconds for which no movement of the next stage has to wait
   longer for it than for the stage's end and the stage's other movements. Any of those that's also being
   worked out is left out. Seconds that you gave with `by` aren't changed.
-- The code that prints is given the junction that was read, and the answer that passed its checks.
+- No end moves backward, or so far that anything which a green waits for is over after that green began.
+  An end stays put if its weight is 0 or no green begins in the next stage, and any other would delay a
+  green with one more second. Finding what each green waits for is only tested.
+ the junction that was read, and the answer that passed its checks.
 - Before a CSV begins, the pairs that were found to share no stage and have no clearance are sent to
   standard error. If that can't be written, you get the CSV without them.
 - A CSV's headings all differ, which is checked before each one.
@@ -174,6 +212,8 @@ So "too short" is about your stages and early ends as written. Others might fit.
 - That each movement turns green as soon as it may, and then stays green for the rest of the change,
   against a model controller. So it's only tested that, in the table itself, a worked-out early end
   delays no green of the next stage.
+- That in the table each stage with a weight ends as late as it can, and that no green loses a second by
+  that, against the same controller.
 - That the table stops saying `to STAGE` as soon as all of that stage's movements are green.
 - That red-amber which has room moves no green and changes no stage's seconds. This is tested only where
   every stage's own `min-green` is longer than any warning, second of red and red-amber together.
@@ -187,7 +227,7 @@ So "too short" is about your stages and early ends as written. Others might fit.
 - Printing. The review, its chart and the CSV are read back and compared with the table, and each row
   of a "too short" with the line of the description that it quotes.
 
-The claims are on `compile` in src/compiler.stet, on `make` in src/plan.stet, on `read` in
-src/description.stet, on `work_out` in src/early_ends.stet, on `repeated_heading` in src/report.stet, and
-above `main` in src/main.stet. Their terms are defined in src/safety.stet, src/blame.stet, src/plan.stet
-and src/early_ends.stet.
+The claims are on `compile` in src/compiler.stet, on `make` in src/plan.stet, on `moves` in
+src/stage_ends.stet, on `read` in src/description.stet, on `work_out` in src/early_ends.stet, on
+`repeated_heading` in src/report.stet, and above `main` in src/main.stet. Their terms are defined in
+src/safety.stet, src/blame.stet, src/plan.stet, src/requirements.stet and src/early_ends.stet.

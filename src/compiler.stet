@@ -23,12 +23,14 @@ pub fn compile(junction: Junction) -> Timing {
   claim if succeeds { safety.shared_stay_green(junction, result.table) }
   claim if succeeds { safety.stages_run_in_order(junction, result.table) }
 
-  // Each stage of the table has its needed seconds, and its fair share of the spare ones.
+  // Each stage of the table has its needed seconds, its fair share of the spare ones, and what it
+  // gained or gave up as the ends moved.
   claim if succeeds {
     result.plan.needed.size == junction.stages.size
       and plan.is_fair(result.plan.spare, junction.stages.map(stage => Int(stage.weight)))
       and every stage, needed in result.plan.needed {
-        safety.length_of(result.table, stage) == needed + result.plan.spare[stage]
+        safety.length_of(result.table, stage)
+          == needed + result.plan.spare[stage] + result.plan.gain(stage)
       }
   }
 

@@ -287,7 +287,7 @@ test "a stage of weight 0 has no second that a stage with a weight could take" (
     may_show_red_amber: each(false, true),
   ).junction
   junction = samples.with_spare(drawn, 0)
-  lengths = compile(junction).plan.lengths()
+  lengths = compile(junction).plan.needed
   for from, giver in junction.stages {
     for to, taker in junction.stages {
       if giver.weight > 0 or taker.weight == 0 { continue }

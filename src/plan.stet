@@ -5,11 +5,20 @@ import ./blame
 import ./junction { Junction }
 import ./requirements { Requirement }
 import ./ring { Gap }
+import ./stage_ends
 
-// For each stage, its length in the shortest possible cycle, and its share of what's left.
-pub data Plan { needed: List<Int>, spare: List<Int> }
+// For each stage, its length in the shortest possible cycle, its share of what's left, and how far
+// its end then moves into the change that follows it.
+pub data Plan { needed: List<Int>, spare: List<Int>, moves: List<Int> }
 
-pub fn Plan.lengths(self) -> List<Int> { added(@needed, @spare) }
+// The seconds that a stage gains by its own move, less those that it gives up to the stage before.
+pub fn Plan.gain(self, stage: Int) -> Int {
+  @moves[stage] - @moves[(stage - 1).floor_mod(@moves.size)]
+}
+
+pub fn Plan.lengths(self) -> List<Int> {
+  List.filled_by(@needed.size, stage => @needed[stage] + @spare[stage] + @gain(stage))
+}
 
 // Each requirement in the chain begins where the one before ends, and the last leads to the first.
 pub data TooShort { shortest_cycle: Int, chain: List<Requirement> }
@@ -47,7 +56,9 @@ pub fn make(junction: Junction) -> Plan {
 
   // A longer stage only widens the gaps that span it, so spare seconds can go anywhere.
   weights: List<Int> = junction.stages.map(stage => Int(stage.weight))
-  Plan { needed, spare: divide(junction.cycle - needed.sum(), weights) }
+  spare = divide(junction.cycle - needed.sum(), weights)
+  ends = ring.ends_of(added(needed, spare))
+  Plan { needed, spare, moves: stage_ends.moves(junction, requirements.runs(junction), ends) }
 }
 
 // Returns lengths that add up to the shortest cycle. Each stage starts with what it needs by

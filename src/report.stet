@@ -71,8 +71,14 @@ fn stage_table(junction: Junction, timing: Timing) -> Text {
     rows.push([stage.name, "{stage.weight}", "{needed}", "{spare}", "{lengths[index]}"])
   }
 
+  if timing.plan.moves.any(move => move > 0) {
+    for index, edit row in rows {
+      row.insert(row.size - 1, if index == 0 { "Moved" } else { "{timing.plan.gain(index - 1)}" })
+    }
+  }
+
   "Stages, each with the change that leads into it\n"
-    + unicode.format_table(rows, [:left, :right, :right, :right, :right])
+    + unicode.format_table(rows, [:left, :right, :right, :right, :right, :right])
 }
 
 fn early_end_table(junction: Junction) -> Text {

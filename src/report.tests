@@ -71,11 +71,17 @@ test "the review's totals, stages and intervals are the timing's" (seed: u32, sp
   expect printed[0]
     == ["Cycle of {junction.cycle} s: {junction.cycle - spare} s needed, {spare} s spare"]
 
+  has_moved = timing.plan.moves.any(move => move != 0)
+  expect single_spaced(printed[1][1])
+    == "Stage Weight Needed Spare {if has_moved { "Moved " } else { "" }}Length"
   expect printed[1][2..].map(single_spaced) == List.filled_by(junction.stages.size, index => {
     stage = junction.stages[index]
     needed = timing.plan.needed[index]
     share = timing.plan.spare[index]
-    "{stage.name} {stage.weight} {needed} {share} {needed + share}"
+    length = timing.table.sum(row => if row.stage == index { row.end - row.start } else { 0 })
+    moved = if has_moved { "{length - needed - share} " } else { "" }
+    expect has_moved or length == needed + share
+    "{stage.name} {stage.weight} {needed} {share} {moved}{length}"
   })
 
   names = junction.movements.map(movement => movement.name).join(" ")

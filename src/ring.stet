@@ -66,14 +66,21 @@ pub fn fits(stage_count: Size, gaps: [Gap], cycle: Int) -> Bool {
   place(stage_count, gaps, cycle) is :ends(_)
 }
 
-// Returns the gaps that stages of these lengths meet with no second left over.
-pub fn tight_gaps(gaps: [Gap], lengths: [Int]) -> List<Gap> {
-  var ends = List<Int>(), cycle = 0
+// Returns when stages of these lengths end, counting from the start of the first.
+pub fn ends_of(lengths: [Int]) -> List<Int> {
+  var ends = List<Int>(), end = 0
   for length in lengths {
-    cycle += length
-    ends.push(cycle)
+    end += length
+    ends.push(end)
   }
 
+  ends
+}
+
+// Returns the gaps that stages of these lengths meet with no second left over.
+pub fn tight_gaps(gaps: [Gap], lengths: [Int]) -> List<Gap> {
+  ends = ends_of(lengths)
+  cycle = lengths.sum()
   gaps.filter(gap => gap.earliest_end(ends, cycle) == ends[gap.to])
 }
 

@@ -1,6 +1,7 @@
 // Lays out the lights for one cycle, given the length of each stage.
 import ./junction { Junction }
 import ./requirements { Run }
+import ./ring
 
 pub type Light = green | warning | red | red_amber
 
@@ -52,31 +53,22 @@ type Layout {
   greens: List<List<Green>>,  // for each movement, and empty if it's always green
 }
 
-type StageTimes { start: Int, all_green: Int, end: Int }
+type StageTimes { all_green: Int, end: Int }
 type Green { start: Int, seconds: Int, warning: Int, red_amber: Int }
 
 fn Layout.new(junction: Junction, lengths: [Int]) -> Layout {
-  var stages = List<StageTimes>(), start = 0
-  for length in lengths {
-    stages.push(StageTimes { start, all_green: start, end: start + length })
-    start += length
-  }
+  ends = ring.ends_of(lengths)
+  stages = List.filled_by(ends.size, stage => {
+    StageTimes { all_green: ends[stage] - lengths[stage], end: ends[stage] }
+  })
 
   greens = List.filled(junction.movements.size, List<Green>())
   var layout = Layout { cycle: junction.cycle, stages, greens }
-  for run in requirements.runs(junction) { layout.add(junction, run) }
+  for run in requirements.runs(junction) { layout.add(junction, run, run.start(junction, ends)) }
   layout
 }
 
-// Turns a movement green as soon as all its waits are over.
-fn Layout.add(edit self, junction: Junction, run: Run) {
-  change = @stages[run.first].start
-  var start = change
-  for wait in run.waits {
-    already_waited = @since(@stages[wait.after].end, change)
-    start = max(start, change + wait.seconds(junction) - already_waited)
-  }
-
+fn Layout.add(edit self, junction: Junction, run: Run, start: Int) {
   @stages[run.first].all_green = max(@stages[run.first].all_green, start)
   end = @stages[run.last].end - junction.stages[run.last].early_seconds(run.movement)
   seconds = @since(start, end)
