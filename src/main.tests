@@ -1254,3 +1254,53 @@ test "the end of a stage of weight 0 stays put" with scenarios {
     expect run_command("", input: text) == CommandResult { stdout: review }
   })
 }
+
+test "further seconds keep to their shares where shared greens overlap" with scenarios {
+  text = """
+    cycle 49
+    pedestrian walk min-green 40 warning 8
+    vehicle turn min-green 13 warning 4
+    vehicle road min-green 16 warning 4
+    clearance road -> turn 0
+    clearance turn -> road 1
+    stage one weight 3: turn
+    stage two: walk turn
+    stage three: walk
+    stage four: walk
+    stage five weight 6: walk road
+    """
+
+  review = """
+    Cycle of 49 s: 49 s needed, 0 s spare
+
+    Stages, each with the change that leads into it
+    Stage  Weight  Needed  Spare  Length
+    one         3       9      0       9
+    two         1       8      0       8
+    three       1       3      0       3
+    four        1       3      0       3
+    five        6      26      0      26
+
+    Intervals
+    Start  End  Seconds  Stage   walk   turn   road
+        0    4        4  one     flash  GREEN  red
+        4    5        1  one     red    GREEN  red
+        5   13        8  two     GREEN  GREEN  red
+       13   16        3  three   GREEN  amber  red
+       16   17        1  four    GREEN  amber  red
+       17   19        2  four    GREEN  red    red
+       19   45       26  five    GREEN  red    GREEN
+       45   49        4  to one  flash  red    amber
+
+    Second by second: G is green, a is amber, f is flashing and . is red
+          0         10        20        30        40
+    walk  ffff.GGGGGGGGGGGGGGGGGGGGGGGGGGGGGGGGGGGGGGGGffff
+    turn  GGGGGGGGGGGGGaaaa................................
+    road  ...................GGGGGGGGGGGGGGGGGGGGGGGGGGaaaa
+
+    """
+
+  with_tool(() => {
+    expect run_command("", input: text) == CommandResult { stdout: review }
+  })
+}
