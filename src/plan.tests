@@ -1,6 +1,7 @@
 import random
 import ./description
 import ./samples
+import ./share_model { exact_shares }
 
 fn two_roads(cycle: Int, first_weight: Int, second_weight: Int) -> Junction {
   description.read("""
@@ -340,94 +341,17 @@ test "a green that just fits around two others leaves each with its own division
   expect needed_for_greens([1, 4, 1, 3, 1], [inner[0], inner[1], outer]) == [1, 3, 1, 2, 1]
 }
 
-// A model of the exact shares, for a few stages with small weights. It lists every closed chain of
-// gaps, and the stages fit in the least cycle so long as each chain fits in its laps.
-type Model { cycle: Int, chains: List<List<Gap>>, parts: List<Int>, per_second: Int = 1 }
-
-// Returns each way to close a trail of gaps, without coming to any stage twice or to one before its
-// first.
-fn closed_chains(gaps: [Gap], trail: [Gap]) -> List<List<Gap>> {
-  reached = trail[trail.size - 1].to
-  if reached == trail[0].from { return [trail] }
-  if reached < trail[0].from or trail.any(gap => gap.from == reached) { return [] }
-  gaps.filter(gap => gap.from == reached).flat_map(gap => closed_chains(gaps, trail + [gap]))
-}
-
-fn Model.is_one_stage(self, gap: Gap) -> Bool { gap.to == (gap.from + 1) % @parts.size }
-
-fn Model.room(self, chain: [Gap]) -> Int {
-  chain.count(gap => gap.to <= gap.from) * @cycle * @per_second
-    - chain.sum(gap => if @is_one_stage(gap) { @parts[gap.to] } else { gap.seconds * @per_second })
-}
-
-// Grows the stages that can, until the next of them has to stop. Returns false if none can grow.
-fn Model.grow(edit self, weights: [Int]) -> Bool {
-  var can_grow = List.filled(weights.size, 1)
-  for chain in @chains.filter(chain => @room(chain) == 0) {
-    for gap in chain {
-      if @is_one_stage(gap) { can_grow[gap.to] = 0 }
-    }
-  }
-
-  weighted = List.filled_by(weights.size, stage => can_grow[stage] * weights[stage])
-  rates = if weighted.sum() > 0 { weighted } else { can_grow }
-  if rates.sum() == 0 { return false }
-
-  var time = (1, 0)  // a fraction, which starts as infinity
-  for chain in @chains {
-    rate = chain.sum(gap => if @is_one_stage(gap) { rates[gap.to] } else { 0 })
-    if @room(chain) * time.1 < time.0 * rate { time = (@room(chain), rate) }
-  }
-
-  @parts = List.filled_by(weights.size, stage => @parts[stage] * time.1 + rates[stage] * time.0)
-  @per_second *= time.1
-  true
-}
-
-fn exact_shares(junction: Junction) -> Model {
-  gaps = requirements.of(junction).map(requirement => requirement.gap)
-  var model = Model {
-    cycle: samples.shortest_cycle(junction),
-    chains: gaps.flat_map(gap => closed_chains(gaps, [gap])),
-    parts: List.filled(junction.stages.size, 0),
-  }
-
-  for gap in gaps {
-    if model.is_one_stage(gap) { model.parts[gap.to] = gap.seconds }
-  }
-
-  while model.grow(junction.stages.map(stage => Int(stage.weight))) {}
-  model
-}
-
-fn meets(gap: Gap, lengths: [Int]) -> Bool {
-  last = if gap.to > gap.from { gap.to } else { gap.to + lengths.size }
-  (lengths + lengths)[gap.from + 1..last + 1].sum() >= gap.seconds
-}
-
-// Tries every way to give these stages an odd second or not, favoring the first of them. Returns
-// the first way that fills the cycle and meets every gap.
-fn first_rounding(gaps: [Gap], cycle: Int, lengths: [Int], stages: [Int]) -> List<Int>? {
-  [stage, ..] = stages else {
-    if lengths.sum() != cycle or not gaps.all(gap => meets(gap, lengths)) { return none }
-    return lengths
-  }
-
-  var longer = copy lengths
-  longer[stage] += 1
-  first_rounding(gaps, cycle, longer, stages[1..])
-    else first_rounding(gaps, cycle, lengths, stages[1..])
-}
-
 // Draws junctions with many overlapping greens, and others with every kind of requirement.
 fn overlapping_junctions(seed: u32) -> List<Junction> {
   var rng = random.new(seed), drawn = List<Junction>()
   for variant in 0..10 {
-    stage_count = 4 + rng.below(4)
-    var weights = List.filled_by(stage_count, _ => rng.below(3))
+    heaviest = [3, 3, 10, 999_999_999][variant % 4]
+    longest = [30, 30, 4, 30, 10_000_000][variant % 5]
+    stage_count = 4 + rng.below(7)
+    var weights = List.filled_by(stage_count, _ => rng.below(heaviest))
     weights[rng.below(stage_count)] = 1 + rng.below(9)
     own = List.filled_by(stage_count, _ => 1 + rng.below(9))
-    drawn.push(with_greens(own, weights, draw_greens(edit rng, stage_count, 30)))
+    drawn.push(with_greens(own, weights, draw_greens(edit rng, stage_count, longest)))
 
     sample = samples.draw(
       seed +% u32(variant),
@@ -446,22 +370,12 @@ fn overlapping_junctions(seed: u32) -> List<Junction> {
 test "each stage's needed seconds are less than a second from its exact share" (seed: u32) {
   for junction in overlapping_junctions(seed) {
     exact = exact_shares(junction)
-    for stage, needed in make(junction).needed {
-      expect (needed * exact.per_second - exact.parts[stage]).abs() < exact.per_second
-    }
+    for stage, needed in make(junction).needed { expect exact.seconds_off(stage, needed) == 0 }
   }
 }
 
 test "odd needed seconds go to the largest remainders where they fit" (seed: u32) {
   for junction in overlapping_junctions(seed) {
-    exact = exact_shares(junction)
-    remainders = exact.parts.map(parts => parts % exact.per_second)
-    stages = List
-      .filled_by(remainders.size, stage => Int(stage))
-      .filter(stage => remainders[stage] > 0)
-      .sorted_by(stage => (-remainders[stage], stage))
-    gaps = requirements.of(junction).map(requirement => requirement.gap)
-    whole = exact.parts.map(parts => parts / exact.per_second)
-    expect first_rounding(gaps, exact.cycle, whole, stages) == make(junction).needed
+    expect exact_shares(junction).rounded() == make(junction).needed
   }
 }
