@@ -42,11 +42,10 @@ None.
   that's green twice in a cycle gets its minimum both times.
 - An early end is never trimmed to fit the cycle, and spare seconds never change it. It counts in the
   needed seconds and in the least cycle, which may rise or fall.
-- Each stage first gets what it needs by itself. The further seconds that a minimum or a clearance
-  needs across several stages count as needed too, and only they are divided by weight among the
-  stages that can take them, to within a second. Where such requirements overlap, no stage keeps a
-  whole second more than its share with another that could take that second.
-- A stage of weight 0 may keep some of those further seconds, if the only way to move them also
+- An odd needed second fits if the other stages can still make up the least cycle, each less than a
+  second from its exact share. Only the remainders count, so a stage of weight 0 may get one that a stage
+  with a weight could have taken.
+- A stage of weight 0 may have a share of the further needed seconds, if the only way to move them also
   shortens a stage with a weight.
 - An odd spare second goes to the largest remainder, and in a tie to the earlier stage.
 - When the cycle is too short, only the longest chain of requirements is shown, on standard error.

@@ -61,6 +61,11 @@ When a stage ends, its movements all begin their warnings together, except those
 allows too and those that ended early. Each of the next stage's movements turns green as soon as its
 own clearances have passed.
 
+The needed seconds make up the least cycle. From what each needs by itself, all stages grow in proportion
+to their weights, and each stops only when more would lengthen the least cycle. Stages of weight 0 grow
+last, and alike. A stage's needed seconds are less than a second from that exact share. Odd seconds go to
+the largest remainders where they fit, and in a tie to the earlier stage.
+
 ## When a change waits for an earlier stage
 
 A change may have to wait for a movement that ended a stage or more ago. So once the needed and the spare
@@ -218,9 +223,8 @@ So "too short" is about your stages and early ends as written. Others might fit.
 - That red-amber which has room moves no green and changes no stage's seconds. This is tested only where
   every stage's own `min-green` is longer than any warning, second of red and red-amber together.
   **Otherwise greens can move, even in a long cycle.** REVIEWS.md has an example.
-- That each stage first gets what it needs by itself, and that the further seconds which a shared green
-  or a long clearance needs are divided by weight, to within a second, as far as overlapping
-  requirements allow. Who gets an odd second is tested by examples alone.
+- That each stage's needed seconds are less than a second from its exact share, and who gets the odd ones,
+  against a model in exact fractions. Who gets an odd spare second is tested by examples alone.
 - Finding the pairs that share no stage and have no clearance, and listing them in the review.
 - Reading the description. The proofs start from what was read, so random junctions are written out
   and read back. Its refusals are tested by examples alone, except for unusual line breaks.

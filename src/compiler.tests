@@ -3,6 +3,7 @@
 // compiler's code.
 import ./junction { Movement, Stage }
 import ./samples { shortest_cycle }
+import ./share_model { exact_shares }
 import ./timetable { Light }
 
 // Returns the lights in each second, from when the first stage is all green. Returns none if stages
@@ -277,7 +278,7 @@ test "no lengths work in a cycle that's called too short" (seed: u32) {
   expect not any_lengths_work(junction, [], shortest - 1)
 }
 
-test "a stage of weight 0 has no second that a stage with a weight could take" (seed: u32) {
+test "odd seconds apart, a stage of weight 0 has none that a weighted one could take" (seed: u32) {
   drawn = samples.draw(
     seed,
     most_stages: 7,
@@ -288,12 +289,13 @@ test "a stage of weight 0 has no second that a stage with a weight could take" (
   ).junction
   junction = samples.with_spare(drawn, 0)
   lengths = compile(junction).plan.needed
+  seconds = exact_shares(junction).beyond_rounding(lengths)
   for from, giver in junction.stages {
     for to, taker in junction.stages {
       if giver.weight > 0 or taker.weight == 0 { continue }
       var moved = copy lengths
-      moved[from] -= 1
-      moved[to] += 1
+      moved[from] -= seconds
+      moved[to] += seconds
       expect run_controller(junction, moved) is none
     }
   }
@@ -308,7 +310,7 @@ fn needs_by_itself(junction: Junction, stage: Int, ample: Int) -> Int {
 }
 
 // Here the shared greens and the clearances overlap in any way.
-test "beyond its own needs, a stage is only a second ahead of another if it must be" (seed: u32) {
+test "beyond its own needs and odd seconds, a stage is only ahead if it must be" (seed: u32) {
   longest = 6
   drawn = samples.draw(
     seed,
@@ -320,6 +322,7 @@ test "beyond its own needs, a stage is only a second ahead of another if it must
   ).junction
   junction = samples.with_spare(drawn, 0)
   needed = compile(junction).plan.needed
+  seconds = exact_shares(junction).beyond_rounding(needed)
   further = List.filled_by(needed.size, stage => {
     needed[stage] - needs_by_itself(junction, stage, ample: 5 * longest)
   })
@@ -330,8 +333,8 @@ test "beyond its own needs, a stage is only a second ahead of another if it must
       asked = if giver.weight + taker.weight == 0 { [1, 1] } else { [giver.weight, taker.weight] }
       if (further[from] - 1) * asked.sum() < (further[from] + further[to]) * asked[0] { continue }
       var moved = copy needed
-      moved[from] -= 1
-      moved[to] += 1
+      moved[from] -= seconds
+      moved[to] += seconds
       expect run_controller(junction, moved) is none
     }
   }

@@ -277,7 +277,7 @@ fn is_ahead(stage: Int, other: Int, needed: [Int], weights: [Int]) -> Bool {
   (given[0] - 1) * asked.sum() >= given.sum() * asked[0]
 }
 
-test "a stage is only a second ahead of another if a green needs that second there" (seed: u32) {
+test "odd seconds apart, a stage is only ahead of another if a green needs it to be" (seed: u32) {
   var rng = random.new(seed)
   heaviest = each(1, 3, 1000)
   longest = each(4, 30, 10_000_000)
@@ -286,13 +286,15 @@ test "a stage is only a second ahead of another if a green needs that second the
   weights[rng.below(stage_count)] = heaviest
   greens = draw_greens(edit rng, stage_count, longest)
 
-  needed = needed_for_greens(weights, greens)
+  junction = with_greens(List.filled(stage_count, 1), weights, greens)
+  needed = make(junction).needed
+  seconds = exact_shares(junction).beyond_rounding(needed)
   for stage in 0..stage_count {
     for other in 0..stage_count {
       if not is_ahead(stage, other, needed, weights) { continue }
       var moved = copy needed
-      moved[stage] -= 1
-      moved[other] += 1
+      moved[stage] -= seconds
+      moved[other] += seconds
       expect greens.any(green => green.stages.sum(at => moved[at] - 1) < green.extra)
     }
   }
@@ -378,4 +380,13 @@ test "odd needed seconds go to the largest remainders where they fit" (seed: u32
   for junction in overlapping_junctions(seed) {
     expect exact_shares(junction).rounded() == make(junction).needed
   }
+}
+
+// The first three stages have a third of a second each, and the next two have half of one each.
+test "stages of weight 0 get the odd seconds if their remainders are the largest" {
+  greens = [
+    SharedGreen { stages: [0, 1, 2, 3, 4], extra: 2 },
+    SharedGreen { stages: [3, 4], extra: 1 },
+  ]
+  expect needed_for_greens([1, 1, 1, 0, 0, 1], greens) == [1, 1, 1, 2, 2, 1]
 }

@@ -9,11 +9,6 @@ pub data Gap { from: Size, to: Size, seconds: Int }
 // Whether the cycle starts again within the gap. One from a stage to itself spans a whole cycle.
 pub fn Gap.wraps(self) -> Bool { @to <= @from }
 
-// Whether this stage runs within the gap.
-pub fn Gap.spans(self, stage: Size) -> Bool {
-  if @wraps() { stage > @from or stage <= @to } else { @from < stage <= @to }
-}
-
 pub type Outcome =
   | ends(List<Int>)    // a time for the end of each stage, which meets every gap
   | chain(List<Size>)  // the positions of gaps that each begin where the one before ends
@@ -26,22 +21,33 @@ fn Gap.earliest_end(self, ends: [Int], cycle: Int) -> Int {
 // This is quickest if the gaps are in order of `to`.
 pub fn place(stage_count: Size, gaps: [Gap], cycle: Int) -> Outcome {
   var ends = List.filled(stage_count, 0)
+  found = settle(stage_count, gaps, (_, gap) => {
+    earliest = gap.earliest_end(ends, cycle)
+    if earliest <= ends[gap.to] { return false }
+    ends[gap.to] = earliest
+    true
+  })
+
+  if found is some(chain) { :chain(chain) } else { :ends(ends) }
+}
+
+// Goes over the gaps until they're all met, or returns a chain of them that can't be. The caller
+// keeps the times: `push` delays the end of a gap's stage if it has to, and says whether it did.
+pub fn settle(stage_count: Size, gaps: [Gap], push: fn(Size, Gap) -> Bool) -> List<Size>? {
   var pushed_by = List<Size?>.filled(stage_count, none)  // The gap that last delayed each end.
   loop {
     var last_pushed: Size? = none
     for index, gap in gaps {
-      earliest = gap.earliest_end(ends, cycle)
-      if earliest > ends[gap.to] {
-        ends[gap.to] = earliest
+      if push(index, gap) {
         pushed_by[gap.to] = index
         last_pushed = gap.to
       }
     }
 
-    stage = last_pushed else return :ends(ends)
+    stage = try last_pushed
 
     // If the gaps can't be met, this finds a chain within `stage_count` rounds.
-    if chain_behind(stage, gaps, pushed_by) is some(chain) { return :chain(chain) }
+    if chain_behind(stage, gaps, pushed_by) is some(chain) { return chain }
   }
 }
 
@@ -75,13 +81,6 @@ pub fn ends_of(lengths: [Int]) -> List<Int> {
   }
 
   ends
-}
-
-// Returns the gaps that stages of these lengths meet with no second left over.
-pub fn tight_gaps(gaps: [Gap], lengths: [Int]) -> List<Gap> {
-  ends = ends_of(lengths)
-  cycle = lengths.sum()
-  gaps.filter(gap => gap.earliest_end(ends, cycle) == ends[gap.to])
 }
 
 // The shortest cycle, and a chain of gaps that doesn't fit in one that's a second shorter.

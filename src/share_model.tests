@@ -96,6 +96,18 @@ pub fn Model.seconds_off(self, stage: Int, length: Int) -> Int {
   @whole_seconds(@parts[stage].sub(@per_second.mul_int(length)).abs())
 }
 
+// The fewest seconds that are more than all the stages together lost by rounding down. A stage that
+// has stopped growing can't take that many from one that grew on.
+pub fn Model.beyond_rounding(self, lengths: [Int]) -> Int {
+  var lost = Integer.from_int(0)
+  for stage, length in lengths {
+    short = @parts[stage].sub(@per_second.mul_int(length))
+    if not short.negative { lost = lost.add(short) }
+  }
+
+  @whole_seconds(lost) + 1
+}
+
 fn meets(gap: Gap, lengths: [Int]) -> Bool {
   last = if gap.to > gap.from { gap.to } else { gap.to + lengths.size }
   (lengths + lengths)[gap.from + 1..last + 1].sum() >= gap.seconds

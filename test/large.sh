@@ -126,3 +126,20 @@ grep -q '^ *999999999  *2  red-amber of a' err
 sed 's/red-amber 999999999/red-amber 999999990/' unready | "$PROGRAM" | head -n 20 > out
 grep -qF 'Cycle of 999999999 s: 999999999 s needed, 0 s spare' out
 grep -q '^a  *GGGGGaaa\.++' out
+
+# In a ring of 400 stages, each pair shares a green and has weights near the largest, so that the exact
+# shares' common denominator has thousands of bits. Each pair still divides its green by its own weights.
+awk 'BEGIN {
+  n = 400
+  print "cycle 999999999"
+  for (s = 0; s < n; s += 2) print "vehicle m" s, "min-green", 1000 + 37 * s, "warning 0"
+  for (s = 0; s < n; s++) print "stage s" s, "weight", (999999999 - 6007 * s * s) ":", "m" s - s % 2
+}' > paired
+"$PROGRAM" paired | head -n 404 | tail -n 400 | awk '
+  NR % 2 { weight = $2; needed = $3; next }
+  {
+    green = 1000 + 37 * (NR - 2)
+    off = needed - 1 - (green - 2) * weight / (weight + $2)
+    if (needed + $3 != green || off < -0.5 || off > 0.5) exit 1
+  }
+  END { if (NR != 400) exit 1 }'
