@@ -153,6 +153,35 @@ test "a description that contradicts itself or leaves a gap is refused" {
     == "0: every weight is 0, so no stage can take spare seconds"
 }
 
+test "a movement in no stage is given ahead of a one-way clearance below it" {
+  text = """
+    cycle 60
+    vehicle bus min-green 5 warning 3
+    vehicle road min-green 7 warning 3
+    pedestrian walk min-green 4 warning 5
+    clearance road -> walk 2
+    stage drive: road
+    stage cross: walk
+    """
+
+  expect mistake_in(text) == "2: no stage allows bus"
+}
+
+test "a stage with a conflict is given ahead of a one-way clearance below it" {
+  text = """
+    cycle 60
+    vehicle road min-green 7 warning 3
+    vehicle side min-green 5 warning 3
+    pedestrian walk min-green 4 warning 5
+    stage drive: road side
+    stage cross: walk
+    clearance road <-> side 2
+    clearance road -> walk 2
+    """
+
+  expect mistake_in(text) == "5: stage drive allows road and side, which conflict (line 7)"
+}
+
 fn red_amber_of(settings: Str) -> Int {
   read("cycle 9\nvehicle a {settings}\nstage only: a").movements[0].red_amber
 }
