@@ -1,3 +1,4 @@
+import random
 import ./samples
 
 const two_roads = """
@@ -180,6 +181,46 @@ test "a stage with a conflict is given ahead of a one-way clearance below it" {
     """
 
   expect mistake_in(text) == "5: stage drive allows road and side, which conflict (line 7)"
+}
+
+// Lines that are each one mistake, with the rank of their kind.
+const mistaken_lines: List<(Int, Text)> = [
+  (0, "phase x"),
+  (0, "stage x: nobody"),
+  (0, "cycle 90"),
+  (1, "vehicle e min-green 1 warning 0"),
+  (1, "vehicle f min-green 1 warning 0"),
+  (1, "clearance a -> c 1"),
+  (1, "clearance d -> b 1"),
+  (1, "stage both weight 0: a b"),
+  (1, "stage again weight 0: b a"),
+  (3, "early a in one"),
+  (3, "early b in two"),
+]
+
+test "of any mistakes, the one that's given is the earliest of the first rank" (seed: u32) {
+  var rng = random.new(seed)
+  var text = """
+    {two_roads}
+    vehicle c min-green 1 warning 0
+    vehicle d min-green 1 warning 0
+    stage three: c d
+    """
+
+  var ranks_and_lines = List<(Int, Int)>()
+  if each(false, true) {
+    text = text.replace(":", " weight 0:")
+    ranks_and_lines.push((2, 0))
+  }
+
+  var lines = List.filled_by(mistaken_lines.size, at => mistaken_lines[at])
+  rng.shuffle(edit lines)
+  for (rank, line) in lines[..each(1..6)] {
+    text.add("\n{line}")
+    ranks_and_lines.push((rank, text.lines().size))
+  }
+
+  expect mistake_in(text).starts_with("{ranks_and_lines.sorted()[0].1}: ")
 }
 
 fn red_amber_of(settings: Str) -> Int {
