@@ -56,14 +56,19 @@ None.
   It shows what that one waits for anyway.
 - If standard error can't be written, `--csv` can't tell me of the pairs in rule 8, and still prints its
   table with the same exit code. A refusal and a "too short" list no pairs.
-- A description is refused, at its first mistake, if a stage is empty or allows conflicting movements,
-  a clearance is given in only one direction, a movement is in no stage, anything is given twice, or
-  every weight is 0.
-- An `early` line is refused, with its number, if its movement or its stage isn't declared above it,
-  its seconds aren't from 1 to 999,999,999, or the stage doesn't allow the movement. So is one whose
-  movement the next stage allows too, and the last of those that leave a stage with no movement that
-  lasts to its end, even if some would be worked out as 0. Those two are looked for after the
-  description's other mistakes, in the order of the lines.
+- A refusal gives one mistake, from the first of these groups that has any. Within a group, it's the one
+  on the earliest line.
+  1. The text isn't UTF-8.
+  2. A line can't be read. That includes a number out of range, a name that isn't declared above it,
+     anything that's given twice, an empty stage, and an `early` line whose seconds are 0 or whose stage
+     doesn't allow its movement.
+  3. There's no `cycle` line, or else no `stage` line.
+  4. A clearance is given in only one direction, a stage allows conflicting movements, or a movement is
+     in no stage.
+  5. Every weight is 0.
+  6. The next stage allows an `early` line's movement too, or the line is the last of those that leave a
+     stage with no movement that lasts to its end, even if some would be worked out as 0.
+  7. With `--csv`, a movement's name would repeat a heading. This still comes ahead of "too short".
 - The review has a row for each `early` line, in the order written, and no such table if there's none.
 - A line ends with LF or CR LF. Any other line break with text on both sides of it, such as a lone CR,
   is refused, even in a comment.
@@ -71,5 +76,3 @@ None.
   An early end that's worked out may be longer, and then no cycle is long enough.
 - A name begins with a letter or a digit, in any script, and may also hold `_`, `-` and `.`. Names are
   taken exactly as typed, so case matters, and an accent that's typed in two ways makes two names.
-- A movement's name that would repeat a heading of the CSV is reported after any other mistake in the
-  description, and ahead of "too short". If there are two, the earlier is given.

@@ -227,7 +227,8 @@ So "too short" is about your stages and early ends as written. Others might fit.
   against a model in exact fractions. Who gets an odd spare second is tested by examples alone.
 - Finding the pairs that share no stage and have no clearance, and listing them in the review.
 - Reading the description. The proofs start from what was read, so random junctions are written out
-  and read back. Its refusals are tested by examples alone, except for unusual line breaks.
+  and read back. Its refusals are tested by examples alone, except for unusual line breaks and for which
+  of several mistakes is given.
 - Printing. The review, its chart and the CSV are read back and compared with the table, and each row
   of a "too short" with the line of the description that it quotes.
 

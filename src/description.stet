@@ -28,8 +28,7 @@ pub fn read(text: Str) -> Junction {
     stages: draft.stages.values(),
   }
 
-  check_clearances(described)
-  check_stages(described)
+  check_conflicts_and_stages(described)
   check_early_ends(described)
   early_ends.work_out(edit described)
   described
@@ -48,41 +47,53 @@ fn check_line_breaks(line: Str, number: Int) {
   }
 }
 
-// A missing direction is refused and not taken as 0, since that guess could cause a collision.
-fn check_clearances(described: Junction) {
-  given = Set.of(described.clearances.map(clearance => (clearance.from, clearance.to)))
-  for clearance in described.clearances {
-    if given.has((clearance.to, clearance.from)) { continue }
-    from = described.movements[clearance.from].name
-    to = described.movements[clearance.to].name
-    fail Mistake {
-      line: clearance.line,
-      message: "{from} and {to} conflict, so `clearance {to} -> {from}` is needed too",
-    }
+fn check_conflicts_and_stages(described: Junction) {
+  found = [one_way_clearance(described), conflict_in_stage(described), unused_movement(described)]
+  refuse_earliest(found.filter_map(mistake => mistake))
+  if described.stages.all(stage => stage.weight == 0) {
+    fail Mistake { line: none, message: "every weight is 0, so no stage can take spare seconds" }
   }
 }
 
-fn check_stages(described: Junction) {
+fn refuse_earliest(mistakes: [Mistake]) {
+  if mistakes.min_by(mistake => mistake.line else 0) is some(first) { fail first }
+}
+
+// A missing direction is refused and not taken as 0, since that guess could cause a collision.
+fn one_way_clearance(described: Junction) -> Mistake? {
+  given = Set.of(described.clearances.map(clearance => (clearance.from, clearance.to)))
+  clearance = try described.clearances.first_where(c => not given.has((c.to, c.from)))
+  from = described.movements[clearance.from].name
+  to = described.movements[clearance.to].name
+  Mistake {
+    line: clearance.line,
+    message: "{from} and {to} conflict, so `clearance {to} -> {from}` is needed too",
+  }
+}
+
+fn conflict_in_stage(described: Junction) -> Mistake? {
   for stage in described.stages {
     clearance = described.clearances.first_where(c => stage.allows(c.from) and stage.allows(c.to))
       else continue
     from = described.movements[clearance.from].name
     to = described.movements[clearance.to].name
-    fail Mistake {
+    return Mistake {
       line: stage.line,
       message: "stage {stage.name} allows {from} and {to}, which conflict (line {clearance.line})",
     }
   }
 
+  none
+}
+
+fn unused_movement(described: Junction) -> Mistake? {
   for index, movement in described.movements {
     if not described.stages.any(stage => stage.allows(index)) {
-      fail Mistake { line: movement.line, message: "no stage allows {movement.name}" }
+      return Mistake { line: movement.line, message: "no stage allows {movement.name}" }
     }
   }
 
-  if described.stages.all(stage => stage.weight == 0) {
-    fail Mistake { line: none, message: "every weight is 0, so no stage can take spare seconds" }
-  }
+  none
 }
 
 // These mistakes wait for the whole description, since the next stage may be below an `early` line.
@@ -107,7 +118,7 @@ fn check_early_ends(described: Junction) {
     }
   }
 
-  if mistakes.min_by(mistake => mistake.line else 0) is some(first) { fail first }
+  refuse_earliest(mistakes)
 }
 
 // What the lines so far have said.
