@@ -61,7 +61,9 @@ claim before shortfall.explain(shown, too_short) {
 fn main() -> u8 {
   options = cli.read<Options>("stages") catch e { return cli.report(e) }
   file = options.file?.file()
-  source = file?.text() else "standard input"
+
+  // This is escaped, so that a file's name can't add a line to a message, color it or hide it.
+  source = "{system.unquoted_line(file?.text() else "standard input")}"
 
   bytes = io.reader_or_stdin(file?.path()).read_all() catch e {
     return complain(bad_input_code, "{e}")
@@ -97,12 +99,11 @@ fn main() -> u8 {
   0
 }
 
-// Lists on standard error the pairs that may lack a clearance. The source is escaped, so that a
-// file's name can't add a line or hide the list.
+// Lists on standard error the pairs that may lack a clearance.
 fn point_out_pairs(source: Str, junction: Junction) {
   pairs = report.assumed_compatible(junction)
   if pairs.is_empty() { return }
-  io.print_error("stages: {system.unquoted_line(source)}: check {report.what_to_check}\n{pairs}")
+  io.print_error("stages: {source}: check {report.what_to_check}\n{pairs}")
 }
 
 // Prints the message on standard error, with any control characters escaped, and returns the code.

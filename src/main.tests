@@ -1306,12 +1306,14 @@ test "further seconds keep to their shares where shared greens overlap" with sce
 }
 
 test "a file's name can't split or color the message that a cycle is too short" with scenarios {
-  name = "a\nb\u{1b}[31m.j"
+  quote = each("", "\"")
+  name = "{quote}a\nb\u{1b}[31m.j{quote}"
+  escaped = "{quote}a\\x0ab\\x1b[31m.j{quote}"
   with_tool(() => {
     write_file(name, slow_walk.replace("cycle 57", "cycle 56"))
     ran = run_command("{each("", "--csv")} '{name}'")
     expect (ran.exit_code, ran.stdout) == (1, "")
     expect ran.stderr.lines()[0]
-      == "stages: a\\x0ab\\x1b[31m.j: a cycle of 56 s is too short, and 57 s is the least that works"
+      == "stages: {escaped}: a cycle of 56 s is too short, and 57 s is the least that works"
   })
 }
