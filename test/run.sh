@@ -55,3 +55,7 @@ if [ -e /dev/full ]; then
   expect_exit 3 sh -c '"$0" "$1" > /dev/full' "$PROGRAM" "$example"
   expect_text err 'the output is incomplete'
 fi
+
+# Nor must help that couldn't be written.
+expect_exit 3 sh -c '"$0" --help >&-' "$PROGRAM"
+expect_text err 'the output is incomplete'
