@@ -50,12 +50,12 @@ mkfifo unread
 expect_table_with '3<> unread 2> unread 3<&-'
 if [ -e /dev/full ]; then expect_table_with '2> /dev/full'; fi
 
-# A table that couldn't be written mustn't look like a success.
-if [ -e /dev/full ]; then
-  expect_exit 3 sh -c '"$0" "$1" > /dev/full' "$PROGRAM" "$example"
-  expect_text err 'the output is incomplete'
-fi
-
-# Nor must help that couldn't be written.
-expect_exit 3 sh -c '"$0" --help >&-' "$PROGRAM"
-expect_text err 'the output is incomplete'
+# Output that couldn't be written mustn't look like a success or a crash, whichever kind it is.
+cp "$example" junction
+for arguments in junction '--csv junction' --help -h '--csv junction --help'; do
+  for lost in '>&-' '1< junction' '> /dev/full'; do
+    if [ "$lost" = '> /dev/full' ] && [ ! -e /dev/full ]; then continue; fi
+    expect_exit 3 sh -c "\"\$0\" $arguments $lost" "$PROGRAM"
+    expect_text err 'stages: the output is incomplete'
+  done
+done
