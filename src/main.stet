@@ -59,7 +59,11 @@ claim before shortfall.explain(shown, too_short) {
 }
 
 fn main() -> u8 {
-  options = cli.read<Options>("stages") catch e { return cli.report(e) }
+  options = cli.read<Options>("stages", prints_help: false) catch e {
+    if e.reason != :help { return cli.report(e) }
+    return print(add => for line in e.help { add("{line}\n") })
+  }
+
   file = options.file?.file()
 
   // This is escaped, so that a file's name can't add a line to a message, color it or hide it.
@@ -86,13 +90,18 @@ fn main() -> u8 {
   }
 
   if options.csv { point_out_pairs(source, junction) }
-  io.with_stdout(add => {
+  print(add => {
     if options.csv {
       report.csv(junction, timing.table, add)
     } else {
       report.review(junction, timing, add)
     }
-  }) catch e {
+  })
+}
+
+// Prints what `fill` adds on standard output, and returns the exit code.
+fn print(fill: fn(fn([u8]) fails io.Error) fails io.Error) -> u8 {
+  io.with_stdout(fill) catch e {
     return complain(lost_output_code, "the output is incomplete: {e}")
   }
 

@@ -1067,7 +1067,7 @@ test "the chart's heading has red-amber even if it never shows" with scenarios {
 
 test "a reader that goes away ends the tool with 141" with scenarios {
   with_tool(() => {
-    process = start_command("crossing")
+    process = start_command(each("crossing", "--help"))
     process.close_output()
     expect process.wait_for_exit(1m) == 141
   })
@@ -1315,5 +1315,20 @@ test "a file's name can't split or color the message that a cycle is too short" 
     expect (ran.exit_code, ran.stdout) == (1, "")
     expect ran.stderr.lines()[0]
       == "stages: {escaped}: a cycle of 56 s is too short, and 57 s is the least that works"
+  })
+}
+
+test "--help and -h print the usage" with scenarios {
+  usage = """
+    usage: stages [options] [FILE]
+    Compiles a junction's stages to a second-by-second table of lights.
+      FILE   the junction's description, or else standard input
+      --csv  print only the lights, with a row for each second
+      -h, --help
+
+    """
+
+  with_tool(() => {
+    expect run_command(each("--help", "-h")) == CommandResult { stdout: usage }
   })
 }
