@@ -143,3 +143,19 @@ awk 'BEGIN {
     if (needed + $3 != green || off < -0.5 || off > 0.5) exit 1
   }
   END { if (NR != 400) exit 1 }'
+
+# An end moves at once by nearly the longest cycle.
+cat > idle <<END
+cycle 999999999
+pedestrian walk min-green 6 warning 999999962
+vehicle side min-green 5 warning 3
+vehicle road min-green 20 warning 3
+clearance walk <-> road 4
+clearance side <-> road 2
+stage cross: walk side
+stage minor: side
+stage main weight 999999999: road
+END
+"$PROGRAM" idle | head -n 20 > out
+grep -q '^minor  *1  *2  *0  *999999959  *999999961$' out
+grep -q '^main  *999999999  *999999984  *0  *-999999959  *25$' out
