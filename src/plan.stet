@@ -45,7 +45,8 @@ pub fn make(junction: Junction) -> Plan {
       and blame.no_table_below(junction, shortest_cycle)
   }
 
-  required = requirements.of(junction)
+  runs = requirements.runs(junction)
+  required = requirements.of(junction, runs)
   gaps = required.map(requirement => requirement.gap)
   shortest = ring.shortest_cycle(junction.stages.size, gaps)
   chain = shortest.chain.map(at => required[at])
@@ -59,7 +60,7 @@ pub fn make(junction: Junction) -> Plan {
   weights: List<Int> = junction.stages.map(stage => Int(stage.weight))
   spare = divide(junction.cycle - needed.sum(), weights)
   ends = ring.ends_of(added(needed, spare))
-  Plan { needed, spare, moves: stage_ends.moves(junction, requirements.runs(junction), ends) }
+  Plan { needed, spare, moves: stage_ends.moves(junction, runs, ends) }
 }
 
 // Divides seconds by the largest remainder method. A tie goes to the earlier stage.

@@ -16,7 +16,8 @@ const three_stages = """
   """
 
 fn between(from: Int, to: Int) -> (Int, List<Need>)? {
-  all = of(description.read(three_stages))
+  junction = description.read(three_stages)
+  all = of(junction, runs(junction))
   found = try all.first_where(each_one => each_one.gap.from == from and each_one.gap.to == to)
   (found.gap.seconds, found.needs)
 }

@@ -66,7 +66,8 @@ fn Model.grow(edit self, weights: [Int]) -> Bool {
 }
 
 pub fn exact_shares(junction: Junction) -> Model {
-  gaps = requirements.of(junction).map(requirement => requirement.gap)
+  required = requirements.of(junction, requirements.runs(junction))
+  gaps = required.map(requirement => requirement.gap)
   var model = Model {
     cycle: samples.shortest_cycle(junction),
     gaps,
