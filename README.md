@@ -203,10 +203,10 @@ So "too short" is about your stages and early ends as written. Others might fit.
 - An early end without `by` gets the fewest seconds for which no movement of the next stage has to wait
   longer for it than for the stage's end and the stage's other movements. Any of those that's also being
   worked out is left out. Seconds that you gave with `by` aren't changed.
-- No end moves backward, or so far that anything which a green waits for is over after that green began.
-  An end stays put if its weight is 0 or no green begins in the next stage, and any other would delay a
-  green with one more second. Finding what each green waits for is only tested.
- the junction that was read, and the answer that passed its checks.
+- The moves that are worked out take no stage's end backward, and delay no green. An end stays put if its
+  weight is 0 or no green begins in the next stage, and any other would delay a green with one more second.
+  Finding where the ends were, and what each green waits for and how long, is only tested.
+- The code that prints is given the junction that was read, and the answer that passed its checks.
 - Before a CSV begins, the pairs that were found to share no stage and have no clearance are sent to
   standard error. If that can't be written, you get the CSV without them.
 - A CSV's headings all differ, which is checked before each one.
