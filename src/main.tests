@@ -1,51 +1,16 @@
 // These tests run the real main on a simulated machine.
 import server/scenarios { CommandResult, run_command, start_command, write_file }
-import ./samples
+import ./end_to_end/fixtures {
+  crossing, crossing_review, csv_of, forgotten_clearance, notice, refusal,
+}
 
-const crossing = """
-  cycle 30
-  vehicle road min-green 7 warning 3
-  pedestrian walk min-green 4 warning 5
-  clearance road -> walk 2
-  clearance walk -> road 1
-  stage drive weight 3: road
-  stage cross: walk
-  """
-
-const crossing_review = """
-  Cycle of 30 s: 22 s needed, 8 s spare
-
-  Stages, each with the change that leads into it
-  Stage  Weight  Needed  Spare  Length
-  drive       3      13      6      19
-  cross       1       9      2      11
-
-  Intervals
-  Start  End  Seconds  Stage     road   walk
-      0   13       13  drive     GREEN  red
-     13   16        3  to cross  amber  red
-     16   18        2  to cross  red    red
-     18   24        6  cross     red    GREEN
-     24   29        5  to drive  red    flash
-     29   30        1  to drive  red    red
-
-  Second by second: G is green, a is amber, f is flashing and . is red
-        0         10        20
-  road  GGGGGGGGGGGGGaaa..............
-  walk  ..................GGGGGGfffff.
-
-  """
-
-fn with_tool(scene: fn()) {
+// Runs a scene on a machine that has the command, and the files `crossing` and `typo`.
+pub fn with_tool(scene: fn()) {
   files: List<(Str, [u8])> = [
     ("crossing", crossing.bytes),
     ("typo", "cycle 9\nstagee\u{1b}[0m".bytes),
   ]
   scenarios.run(main, autostart: false, files: files, scene)
-}
-
-fn refusal(message: Str) -> CommandResult {
-  CommandResult { exit_code: 2, stderr: "stages: {message}\n" }
 }
 
 test "prints the timing of a file or of standard input" with scenarios {
@@ -139,147 +104,10 @@ test "--csv has a row for each second" with scenarios {
   })
 }
 
-test "movements that share no stage and have no clearance are pointed out" with scenarios {
-  with_cyclists = """
-    {crossing}
-    vehicle bike min-green 1 warning 0
-    vehicle tram min-green 1 warning 0
-    clearance tram <-> walk 0
-    stage ride: bike tram
-    """
-
-  with_tool(() => {
-    expect run_command("", input: with_cyclists).stdout.contains("""
-
-      Check that these don't conflict, since they share no stage and have no clearance
-      road with bike, tram
-      walk with bike
-
-      Second by second
-      """)
-  })
-}
-
-const forgotten_clearance = """
-  cycle 15
-  vehicle road min-green 7 warning 3
-  pedestrian walk min-green 4 warning 5
-  stage drive weight 3 min-green 1: road
-  stage cross weight 1 min-green 1: walk
-  """
-
-// Writes a CSV from its heading, and the cells that each run of rows has for so many seconds.
-fn csv_of(heading: Str, runs: [(Int, Str)]) -> Text {
-  var text = "{heading}\n"
-  for second, cells in runs.flat_map(((seconds, cells)) => List.filled(seconds, cells)) {
-    text.add("{second},{cells}\n")
-  }
-
-  text
-}
-
-fn notice(source: Str, pairs: Str) -> Text {
-  "stages: {source}: check that these don't conflict, since they share no stage and have no "
-    + "clearance\n{pairs}"
-}
-
-test "--csv points out a clearance that was left out" with scenarios {
-  expected = csv_of("second,stage,road,walk", [
-    (5, "drive,GREEN,flash"),
-    (5, "drive,GREEN,red"),
-    (3, "cross,amber,GREEN"),
-    (2, "cross,red,GREEN"),
-  ])
-
-  with_tool(() => {
-    expect run_command(each("--csv", "--csv -"), input: forgotten_clearance)
-      == CommandResult { stdout: expected, stderr: notice("standard input", "road with walk\n") }
-  })
-}
-
-test "--csv names the file, and lists each movement's pairs on one line" with scenarios {
-  mill = """
-    cycle 20
-    vehicle road min-green 5 warning 2
-    vehicle side min-green 4 warning 2
-    vehicle bikes min-green 3 warning 1
-    pedestrian walk min-green 4 warning 2
-    clearance road -> side 1
-    clearance side -> road 1
-    stage main weight 1 min-green 1: road
-    stage minor weight 1 min-green 1: side bikes
-    stage cross weight 1 min-green 1: walk
-    """
-
-  expected = csv_of("second,stage,road,side,bikes,walk", [
-    (2, "main,GREEN,red,red,flash"),
-    (5, "main,GREEN,red,red,red"),
-    (2, "to minor,amber,red,GREEN,red"),
-    (1, "to minor,red,red,GREEN,red"),
-    (5, "minor,red,GREEN,GREEN,red"),
-    (1, "cross,red,amber,amber,GREEN"),
-    (1, "cross,red,amber,red,GREEN"),
-    (3, "cross,red,red,red,GREEN"),
-  ])
-
-  pairs = "road with bikes, walk\nside with walk\nbikes with walk\n"
-  with_tool(() => {
-    write_file("mill.junction", mill)
-    expect run_command("--csv mill.junction")
-      == CommandResult { stdout: expected, stderr: notice("mill.junction", pairs) }
-  })
-}
-
 test "a file's name can't hide the pairs that follow it" with scenarios {
   with_tool(() => {
     write_file("mill\u{1b}[8m", forgotten_clearance)
     expect run_command("--csv mill\u{1b}[8m").stderr == notice("mill\\x1b[8m", "road with walk\n")
-  })
-}
-
-test "a cycle that's too short gets no list of pairs" with scenarios {
-  with_tool(() => {
-    ran = run_command("--csv", input: forgotten_clearance.replace("cycle 15", "cycle 10"))
-    expect (ran.exit_code, ran.stdout) == (1, "")
-    expect ran.stderr.starts_with("stages: standard input: a cycle of 10 s is too short")
-    expect ran.stderr.ends_with("in all, in one cycle\n")
-  })
-}
-
-// A line for each movement that has no clearance and no stage in common with some later ones.
-fn doubtful_lines(junction: Junction) -> Text {
-  var lines = ""
-  for a, movement in junction.movements {
-    var others = List<Text>()
-    for b, other in junction.movements {
-      is_doubtful = a < b
-        and junction.clearances.all(clearance => (clearance.from, clearance.to) != (b, a))
-        and junction.stages.all(stage => not stage.movements.has_all(Set.of([a, b])))
-      if is_doubtful { others.push(other.name) }
-    }
-
-    if not others.is_empty() { lines.add("{movement.name} with {others.join(", ")}\n") }
-  }
-
-  lines
-}
-
-test "a table in either form comes with just the pairs that may lack a clearance" (seed: u32)
-    with scenarios {
-  sample = samples.draw(seed, most_stages: 7, most_movements: 8, longest: 5)
-  text = sample.text.replace("cycle 1\n", "cycle {samples.shortest_cycle(sample.junction)}\n")
-  pairs = doubtful_lines(sample.junction)
-  with_tool(() => {
-    review = run_command("", input: text)
-    csv = run_command("--csv", input: text)
-    expect (review.exit_code, csv.exit_code, review.stderr) == (0, 0, "")
-    if pairs.is_empty() {
-      expect not review.stdout.contains("no clearance")
-      expect csv.stderr == ""
-    } else {
-      expect review.stdout.contains("no clearance\n{pairs}\nSecond by second")
-      expect csv.stderr == notice("standard input", pairs)
-    }
   })
 }
 
