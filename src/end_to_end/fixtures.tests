@@ -62,3 +62,33 @@ pub fn notice(source: Str, pairs: Str) -> Text {
   "stages: {source}: check that these don't conflict, since they share no stage and have no "
     + "clearance\n{pairs}"
 }
+
+// Both crossings take longer to clear than the traffic beside them, so they end early.
+pub const crossroads = """
+  cycle 90
+  vehicle N min-green 7 warning 3
+  vehicle S min-green 7 warning 3
+  vehicle NR min-green 4 warning 3
+  vehicle E min-green 7 warning 3
+  vehicle W min-green 7 warning 3
+  pedestrian pE min-green 6 warning 9
+  pedestrian pN min-green 6 warning 14
+  clearance N <-> E 2
+  clearance N <-> W 2
+  clearance S <-> E 2
+  clearance S <-> W 2
+  clearance NR <-> S 2
+  clearance NR <-> E 2
+  clearance NR <-> W 2
+  clearance pE <-> E 3
+  clearance pE <-> W 3
+  clearance pE <-> NR 3
+  clearance pN <-> N 3
+  clearance pN <-> S 3
+  clearance pN <-> NR 3
+  stage main weight 4: N S pE
+  stage right weight 1: N NR
+  stage side weight 2: E W pN
+  early pN in side
+  early pE in main
+  """
