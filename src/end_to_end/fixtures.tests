@@ -92,3 +92,16 @@ pub const crossroads = """
   early pN in side
   early pE in main
   """
+
+// The walk takes 24 s to clear for the road, which is far longer than the stage between them needs.
+pub const slow_walk = """
+  cycle 57
+  pedestrian walk min-green 6 warning 20
+  vehicle side min-green 5 warning 3
+  vehicle road min-green 20 warning 3
+  clearance walk <-> road 4
+  clearance side <-> road 2
+  stage cross: walk side
+  stage minor: side
+  stage main weight 4: road
+  """
