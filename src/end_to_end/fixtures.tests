@@ -43,26 +43,6 @@ pub const forgotten_clearance = """
   stage cross weight 1 min-green 1: walk
   """
 
-pub fn refusal(message: Str) -> CommandResult {
-  CommandResult { exit_code: 2, stderr: "stages: {message}\n" }
-}
-
-// Writes a CSV from its heading, and the cells that each run of rows has for so many seconds.
-pub fn csv_of(heading: Str, runs: [(Int, Str)]) -> Text {
-  var text = "{heading}\n"
-  for second, cells in runs.flat_map(((seconds, cells)) => List.filled(seconds, cells)) {
-    text.add("{second},{cells}\n")
-  }
-
-  text
-}
-
-// What `--csv` prints on standard error about the pairs that may lack a clearance.
-pub fn notice(source: Str, pairs: Str) -> Text {
-  "stages: {source}: check that these don't conflict, since they share no stage and have no "
-    + "clearance\n{pairs}"
-}
-
 // Both crossings take longer to clear than the traffic beside them, so they end early.
 pub const crossroads = """
   cycle 90
@@ -105,3 +85,23 @@ pub const slow_walk = """
   stage minor: side
   stage main weight 4: road
   """
+
+pub fn refusal(message: Str) -> CommandResult {
+  CommandResult { exit_code: 2, stderr: "stages: {message}\n" }
+}
+
+// Writes a CSV from its heading, and the cells that each run of rows has for so many seconds.
+pub fn csv_of(heading: Str, runs: [(Int, Str)]) -> Text {
+  var text = "{heading}\n"
+  for second, cells in runs.flat_map(((seconds, cells)) => List.filled(seconds, cells)) {
+    text.add("{second},{cells}\n")
+  }
+
+  text
+}
+
+// What `--csv` prints on standard error about the pairs that may lack a clearance.
+pub fn notice(source: Str, pairs: Str) -> Text {
+  "stages: {source}: check that these don't conflict, since they share no stage and have no "
+    + "clearance\n{pairs}"
+}
