@@ -58,6 +58,34 @@ test "a cycle that's too short gets an explanation and no table" with scenarios 
   })
 }
 
+test "the explanation may span several cycles" with scenarios {
+  text = """
+    cycle 30
+    vehicle a min-green 21 warning 0
+    vehicle b min-green 20 warning 0
+    vehicle c min-green 20 warning 0
+    stage one: a c
+    stage two: a b
+    stage three: b c
+    """
+
+  explanation = """
+    stages: standard input: a cycle of 30 s is too short, and 31 s is the least that works
+
+    The longest chain of requirements that have to follow one another is:
+    Seconds  Line  Requirement          Then ends
+         20     3  minimum green of b   stage three
+         21     2  minimum green of a   stage two
+         20     4  minimum green of c   stage one
+         61        in all, in 2 cycles
+
+    """
+
+  with_tool(() => {
+    expect run_command("", input: text) == CommandResult { exit_code: 1, stderr: explanation }
+  })
+}
+
 test "input that can't be used is refused, with its place" with scenarios {
   with_tool(() => {
     expect run_command("missing") == refusal("\"missing\": no such file or folder")
@@ -65,6 +93,39 @@ test "input that can't be used is refused, with its place" with scenarios {
     expect run_command("", input: [0xff]) == refusal("standard input: the text isn't UTF-8")
     expect run_command("typo") == refusal(
       "typo:2: expected cycle, vehicle, pedestrian, clearance, stage or early, not `stagee\\x1b[0m`"
+    )
+  })
+}
+
+test "weights that are all 0 are refused ahead of a mistaken early end" with scenarios {
+  text = """
+    cycle 40
+    vehicle road min-green 7 warning 3
+    vehicle turn min-green 4 warning 3
+    stage lead weight 0: road turn
+    early road in lead by 2
+    stage main weight 0: road
+    """
+
+  with_tool(() => {
+    expect run_command("", input: text)
+      == refusal("standard input: every weight is 0, so no stage can take spare seconds")
+  })
+}
+
+test "a lone CR is refused, even in a comment" with scenarios {
+  text = """
+    cycle 20
+    vehicle a min-green 5 warning 3
+    vehicle b min-green 5 warning 3
+    # they cross\rclearance a <-> b 2
+    stage one: a
+    stage two: b
+    """
+
+  with_tool(() => {
+    expect run_command("", input: text) == refusal(
+      "standard input:4: there's an unusual line break (U+000D) in this line: end each line with LF or CR LF"
     )
   })
 }

@@ -23,6 +23,31 @@ test "--csv has a row for each second" with scenarios {
   })
 }
 
+test "--csv reads a file from Windows, with comments and names that aren't ASCII" with scenarios {
+  text = """
+    cycle 16
+    # from the survey
+    vehicle straße warning 2 min-green 4
+    pedestrian fußweg min-green 3 warning 2  # by the school
+    clearance straße <-> fußweg 0
+    stage 1 weight 2: straße
+    stage 2.b: fußweg
+
+    """
+
+  expected = csv_of("second,stage,straße,fußweg", [
+    (7, "1,GREEN,red"),
+    (2, "to 2.b,amber,red"),
+    (5, "2.b,red,GREEN"),
+    (2, "to 1,red,flash"),
+  ])
+
+  with_tool(() => {
+    expect run_command("--csv -", input: "\u{feff}" + text.replace("\n", "\r\n"))
+      == CommandResult { stdout: expected }
+  })
+}
+
 // The movements are declared on lines 2 and 3, and 12 s is the least cycle.
 fn two_avenues(first: Str, second: Str, cycle: Int = 14) -> Text {
   """

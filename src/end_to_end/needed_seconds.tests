@@ -100,3 +100,47 @@ test "further seconds keep to their shares where shared greens overlap" with sce
     expect run_command("", input: text) == CommandResult { stdout: review }
   })
 }
+
+test "a movement that's green twice gets its warning and a second of red both times"
+    with scenarios {
+  text = """
+    cycle 8
+    pedestrian north min-green 2 warning 2
+    pedestrian east min-green 1 warning 2
+    stage one: east
+    stage two weight 3 min-green 2: north
+    stage three weight 3: north east
+    stage four: north
+    """
+
+  review = """
+    Cycle of 8 s: 8 s needed, 0 s spare
+
+    Stages, each with the change that leads into it
+    Stage  Weight  Needed  Spare  Length
+    one         1       3      0       3
+    two         3       3      0       3
+    three       3       1      0       1
+    four        1       1      0       1
+
+    Intervals
+    Start  End  Seconds  Stage   north  east
+        0    1        1  one     red    GREEN
+        1    3        2  two     GREEN  flash
+        3    4        1  two     GREEN  red
+        4    5        1  three   GREEN  GREEN
+        5    6        1  four    GREEN  flash
+        6    7        1  to one  flash  flash
+        7    8        1  to one  flash  red
+
+    Second by second: G is green, a is amber, f is flashing and . is red
+           0
+    north  .GGGGGff
+    east   Gff.Gff.
+
+    """
+
+  with_tool(() => {
+    expect run_command("", input: text) == CommandResult { stdout: review }
+  })
+}

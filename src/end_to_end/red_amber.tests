@@ -259,3 +259,67 @@ test "the chart's heading has red-amber even if it never shows" with scenarios {
       """
   })
 }
+
+test "a green waits for red-amber that doesn't fit in the stage before" with scenarios {
+  text = """
+    cycle 30
+    vehicle main min-green 7 warning 3
+    vehicle slip min-green 7 warning 3 red-amber 2
+    stage both: main slip
+    stage alone weight 0: main
+    """
+
+  review = """
+    Cycle of 30 s: 13 s needed, 17 s spare
+
+    Stages, each with the change that leads into it
+    Stage  Weight  Needed  Spare  Length
+    both        1      12     17      29
+    alone       0       1      0       1
+
+    Intervals
+    Start  End  Seconds  Stage    main   slip
+        0   24       24  both     GREEN  GREEN
+       24   25        1  alone    GREEN  amber
+       25   27        2  to both  GREEN  amber
+       27   28        1  to both  GREEN  red
+       28   30        2  to both  GREEN  red-amber
+
+    Second by second: G is green, a is amber, f is flashing, + is red-amber and . is red
+          0         10        20
+    main  GGGGGGGGGGGGGGGGGGGGGGGGGGGGGG
+    slip  GGGGGGGGGGGGGGGGGGGGGGGGaaa.++
+
+    """
+
+  with_tool(() => {
+    expect run_command("", input: text) == CommandResult { stdout: review }
+  })
+}
+
+test "red-amber can make a cycle too short" with scenarios {
+  text = """
+    cycle 12
+    vehicle main min-green 7 warning 3
+    vehicle slip min-green 7 warning 3 red-amber 2
+    stage both: main slip
+    stage alone weight 0: main
+    """
+
+  explanation = """
+    stages: standard input: a cycle of 12 s is too short, and 13 s is the least that works
+
+    The longest chain of requirements that have to follow one another is:
+    Seconds  Line  Requirement                     Then ends
+          3     3  warning of slip
+          1     3  red before slip is green again
+          2     3  red-amber of slip
+          7     3  minimum green of slip           stage both
+         13        in all, in one cycle
+
+    """
+
+  with_tool(() => {
+    expect run_command("", input: text) == CommandResult { exit_code: 1, stderr: explanation }
+  })
+}

@@ -171,3 +171,75 @@ test "the end of a stage of weight 0 stays put" with scenarios {
     expect run_command("", input: text) == CommandResult { stdout: review }
   })
 }
+
+test "two ends in a row move, and Moved is what a stage gains less what it gives up"
+    with scenarios {
+  text = """
+    cycle 75
+    pedestrian walk min-green 6 warning 18
+    pedestrian far min-green 4 warning 38
+    vehicle side min-green 5 warning 3
+    vehicle road min-green 5 warning 3
+    vehicle tram min-green 10 warning 3
+    clearance walk <-> road 3
+    clearance side <-> road 2
+    clearance road <-> tram 2
+    clearance far <-> tram 4
+    clearance side <-> tram 2
+    clearance walk <-> tram 2
+    stage cross: walk side far
+    stage minor: side
+    stage main weight 2: road
+    stage rails weight 5: tram
+    """
+
+  review = """
+    Cycle of 75 s: 63 s needed, 12 s spare
+
+    Stages, each with the change that leads into it
+    Stage  Weight  Needed  Spare  Moved  Length
+    cross       1      11      1      0      12
+    minor       1       6      1      9      16
+    main        2      20      3     -2      21
+    rails       5      26      7     -7      26
+
+    Intervals
+    Start  End  Seconds  Stage     walk   far    side   road   tram
+        0    5        5  cross     GREEN  GREEN  GREEN  red    red
+        5   21       16  minor     flash  flash  GREEN  red    red
+       21   23        2  to main   flash  flash  amber  red    red
+       23   24        1  to main   red    flash  amber  red    red
+       24   26        2  to main   red    flash  red    red    red
+       26   42       16  main      red    flash  red    GREEN  red
+       42   43        1  to rails  red    flash  red    amber  red
+       43   45        2  to rails  red    red    red    amber  red
+       45   47        2  to rails  red    red    red    red    red
+       47   68       21  rails     red    red    red    red    GREEN
+       68   71        3  to cross  red    red    red    red    amber
+       71   73        2  to cross  red    red    red    red    red
+       73   75        2  to cross  GREEN  red    GREEN  red    red
+
+    Check that these don't conflict, since they share no stage and have no clearance
+    far with road
+
+    Second by second: G is green, a is amber, f is flashing and . is red
+          0         10        20        30        40        50
+    walk  GGGGGffffffffffffffffff.....................................
+    far   GGGGGffffffffffffffffffffffffffffffffffffff.................
+    side  GGGGGGGGGGGGGGGGGGGGGaaa....................................
+    road  ..........................GGGGGGGGGGGGGGGGaaa...............
+    tram  ...............................................GGGGGGGGGGGGG
+
+          60        70
+    walk  .............GG
+    far   ...............
+    side  .............GG
+    road  ...............
+    tram  GGGGGGGGaaa....
+
+    """
+
+  with_tool(() => {
+    expect run_command("", input: text) == CommandResult { stdout: review }
+  })
+}
