@@ -265,28 +265,14 @@ test "each stage with a weight ends as late as it can, and no green loses by it"
 }
 
 test "no lengths work in a cycle that's called too short" (seed: u32) {
-  junction = samples.draw(
-    seed,
-    most_stages: 4,
-    most_movements: 5,
-    longest: 5,
-    may_end_early: each(false, true),
-    may_show_red_amber: each(false, true),
-  ).junction
+  junction = samples.draw_each_kind(seed, most_stages: 4, most_movements: 5, longest: 5).junction
   shortest = shortest_cycle(junction)
   expect any_lengths_work(junction, [], shortest)
   expect not any_lengths_work(junction, [], shortest - 1)
 }
 
 test "odd seconds apart, a stage of weight 0 has none that a weighted one could take" (seed: u32) {
-  drawn = samples.draw(
-    seed,
-    most_stages: 7,
-    most_movements: 8,
-    longest: 15,
-    may_end_early: each(false, true),
-    may_show_red_amber: each(false, true),
-  ).junction
+  drawn = samples.draw_each_kind(seed, most_stages: 7, most_movements: 8, longest: 15).junction
   junction = samples.with_spare(drawn, 0)
   lengths = compile(junction).plan.needed
   seconds = exact_shares(junction).beyond_rounding(lengths)
@@ -312,14 +298,7 @@ fn needs_by_itself(junction: Junction, stage: Int, ample: Int) -> Int {
 // Here the shared greens and the clearances overlap in any way.
 test "beyond its own needs and odd seconds, a stage is only ahead if it must be" (seed: u32) {
   longest = 6
-  drawn = samples.draw(
-    seed,
-    most_stages: 6,
-    most_movements: 5,
-    longest: longest,
-    may_end_early: each(false, true),
-    may_show_red_amber: each(false, true),
-  ).junction
+  drawn = samples.draw_each_kind(seed, most_stages: 6, most_movements: 5, longest: longest).junction
   junction = samples.with_spare(drawn, 0)
   needed = compile(junction).plan.needed
   seconds = exact_shares(junction).beyond_rounding(needed)
@@ -341,14 +320,7 @@ test "beyond its own needs and odd seconds, a stage is only ahead if it must be"
 }
 
 test "the requirements that are blamed add up to the shortest cycle" (seed: u32) {
-  junction = samples.draw(
-    seed,
-    most_stages: 7,
-    most_movements: 8,
-    longest: 15,
-    may_end_early: each(false, true),
-    may_show_red_amber: each(false, true),
-  ).junction
+  junction = samples.draw_each_kind(seed, most_stages: 7, most_movements: 8, longest: 15).junction
   _ = compile(junction) catch too_short {
     chain = too_short.chain
     for at, link in chain { expect link.gap.to == chain[(at + 1) % chain.size].gap.from }
@@ -366,14 +338,8 @@ test "a large junction gets a table in its shortest cycle, and none in less" (
   spare: u16,
 ) {
   longest = each(3, 60, 10_000_000)
-  drawn = samples.draw(
-    seed,
-    most_stages: 16,
-    most_movements: 16,
-    longest: longest,
-    may_end_early: each(false, true),
-    may_show_red_amber: each(false, true),
-  ).junction
+  drawn =
+    samples.draw_each_kind(seed, most_stages: 16, most_movements: 16, longest: longest).junction
   shortest = shortest_cycle(drawn)
   expect compile(Junction { ..drawn, cycle: shortest }).plan.spare.all(share => share == 0)
   expect compile(Junction { ..drawn, cycle: shortest + spare }).plan.spare.sum() == spare

@@ -51,14 +51,7 @@ test "reads every kind of statement" {
 // The table is checked against what was read, so nothing else would notice a misread clearance.
 test "reads back every number and line of a random junction" (seed: u32) {
   longest = each(15, 300, max_number)
-  sample = samples.draw(
-    seed,
-    most_stages: 12,
-    most_movements: 14,
-    longest: longest,
-    may_end_early: each(false, true),
-    may_show_red_amber: each(false, true),
-  )
+  sample = samples.draw_each_kind(seed, most_stages: 12, most_movements: 14, longest: longest)
   expect read(sample.text) == sample.junction
 }
 

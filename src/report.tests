@@ -3,14 +3,7 @@ import ./compiler
 import ./samples
 
 fn timed(seed: u32, spare: Int, longest: Int) -> (Junction, Timing) {
-  drawn = samples.draw(
-    seed,
-    most_stages: 7,
-    most_movements: 8,
-    longest: longest,
-    may_end_early: each(false, true),
-    may_show_red_amber: each(false, true),
-  ).junction
+  drawn = samples.draw_each_kind(seed, most_stages: 7, most_movements: 8, longest: longest).junction
   junction = samples.with_spare(drawn, spare)
   (junction, compiler.compile(junction))
 }

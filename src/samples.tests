@@ -45,6 +45,19 @@ pub fn draw(
   Sample { text: writer.lines.join("\n"), junction }
 }
 
+// Runs the test four times: with and without early ends, and with and without red-amber. Calls in a
+// loop would multiply, so there choose the two switches once and call `draw`.
+pub fn draw_each_kind(seed: u32, most_stages: Int, most_movements: Int, longest: Int) -> Sample {
+  draw(
+    seed,
+    most_stages,
+    most_movements,
+    longest,
+    may_end_early: each(false, true),
+    may_show_red_amber: each(false, true),
+  )
+}
+
 type Writer { rng: random.Rng, longest: Int, lines: List<Text> = [] }
 
 // Adds a statement, sometimes after a line that says nothing, and returns its line number.

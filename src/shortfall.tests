@@ -199,14 +199,8 @@ fn is_early_end(words: [Str]) -> Bool { words[2] == "early" and number(words[0])
 
 // This looks only at the two texts, as an engineer would.
 test "each row quotes its line of the description, and the rows add up" (seed: u32) {
-  sample = samples.draw(
-    seed,
-    most_stages: 9,
-    most_movements: 12,
-    longest: each(4, 15, 300),
-    may_end_early: each(false, true),
-    may_show_red_amber: each(false, true),
-  )
+  sample =
+    samples.draw_each_kind(seed, most_stages: 9, most_movements: 12, longest: each(4, 15, 300))
   shortest = samples.shortest_cycle(sample.junction)
   if shortest == 1 { return }
 
