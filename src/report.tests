@@ -153,23 +153,30 @@ test "the CSV has each second's stage and lights" (seed: u32, spare: u8) {
   }
 }
 
-test "just the pairs with no clearance and no stage in common are pointed out" (seed: u32) {
-  (junction, timing) = timed(seed, spare: 0, longest: 5)
-  var listed = List<(Text, Text)>()
-  for lines in paragraphs(junction, timing) {
-    if not lines[0].starts_with("Check that") { continue }
-    for line in lines[1..] {
-      words = line.words().list()
-      for other in words[2..] { listed.push((words[0], other.trim_suffix(","))) }
-    }
-  }
-
-  for a, first in junction.movements {
-    for b, second in junction.movements {
+// A model of `assumed_compatible`. It has a line for each movement that has no clearance and no
+// stage in common with some later ones.
+pub fn doubtful_lines(junction: Junction) -> Text {
+  var lines = ""
+  for a, movement in junction.movements {
+    var others = List<Text>()
+    for b, other in junction.movements {
       is_doubtful = a < b
         and junction.clearances.all(clearance => (clearance.from, clearance.to) != (b, a))
         and junction.stages.all(stage => not stage.movements.has_all(Set.of([a, b])))
-      expect listed.has((first.name, second.name)) == is_doubtful
+      if is_doubtful { others.push(other.name) }
     }
+
+    if not others.is_empty() { lines.add("{movement.name} with {others.join(", ")}\n") }
   }
+
+  lines
+}
+
+test "just the pairs with no clearance and no stage in common are pointed out" (seed: u32) {
+  (junction, timing) = timed(seed, spare: 0, longest: 5)
+  listed = paragraphs(junction, timing)
+    .filter(lines => lines[0].starts_with("Check that"))
+    .flat_map(lines => lines[1..].map(line => "{line}\n"))
+
+  expect listed.join("") == doubtful_lines(junction)
 }

@@ -1,7 +1,7 @@
 // The pairs of movements that share no stage and have no clearance, which come with every table.
 import server/scenarios { CommandResult, run_command, write_file }
-import ../junction { Junction }
 import ../main { with_tool }
+import ../report { doubtful_lines }
 import ../samples
 import ./fixtures { crossing, csv_of, forgotten_clearance, notice }
 
@@ -80,24 +80,6 @@ test "a cycle that's too short gets no list of pairs" with scenarios {
     expect ran.stderr.starts_with("stages: standard input: a cycle of 10 s is too short")
     expect ran.stderr.ends_with("in all, in one cycle\n")
   })
-}
-
-// A line for each movement that has no clearance and no stage in common with some later ones.
-fn doubtful_lines(junction: Junction) -> Text {
-  var lines = ""
-  for a, movement in junction.movements {
-    var others = List<Text>()
-    for b, other in junction.movements {
-      is_doubtful = a < b
-        and junction.clearances.all(clearance => (clearance.from, clearance.to) != (b, a))
-        and junction.stages.all(stage => not stage.movements.has_all(Set.of([a, b])))
-      if is_doubtful { others.push(other.name) }
-    }
-
-    if not others.is_empty() { lines.add("{movement.name} with {others.join(", ")}\n") }
-  }
-
-  lines
 }
 
 test "a table in either form comes with just the pairs that may lack a clearance" (seed: u32)
