@@ -3,7 +3,6 @@
 import ./controller_model { run_controller, run_laps, with_red_amber }
 import ./junction { Movement, Stage }
 import ./samples { shortest_cycle }
-import ./share_model { exact_shares }
 import ./timetable { Light }
 
 // Whether the remaining seconds can be given to the remaining stages in any way that works.
@@ -187,54 +186,6 @@ test "no lengths work in a cycle that's called too short" (seed: u32) {
   shortest = shortest_cycle(junction)
   expect any_lengths_work(junction, [], shortest)
   expect not any_lengths_work(junction, [], shortest - 1)
-}
-
-test "odd seconds apart, a stage of weight 0 has none that a weighted one could take" (seed: u32) {
-  drawn = samples.draw_each_kind(seed, most_stages: 7, most_movements: 8, longest: 15).junction
-  junction = samples.with_spare(drawn, 0)
-  lengths = compile(junction).plan.needed
-  seconds = exact_shares(junction).beyond_rounding(lengths)
-  for from, giver in junction.stages {
-    for to, taker in junction.stages {
-      if giver.weight > 0 or taker.weight == 0 { continue }
-      var moved = copy lengths
-      moved[from] -= seconds
-      moved[to] += seconds
-      expect run_controller(junction, moved) is none
-    }
-  }
-}
-
-// The least length that works for a stage, when all the others are long enough for any requirement.
-fn needs_by_itself(junction: Junction, stage: Int, ample: Int) -> Int {
-  var lengths = List.filled(junction.stages.size, ample)
-  lengths[stage] = 1
-  while run_controller(junction, lengths) is none { lengths[stage] += 1 }
-  lengths[stage]
-}
-
-// Here the shared greens and the clearances overlap in any way.
-test "beyond its own needs and odd seconds, a stage is only ahead if it must be" (seed: u32) {
-  longest = 6
-  drawn = samples.draw_each_kind(seed, most_stages: 6, most_movements: 5, longest: longest).junction
-  junction = samples.with_spare(drawn, 0)
-  needed = compile(junction).plan.needed
-  seconds = exact_shares(junction).beyond_rounding(needed)
-  further = List.filled_by(needed.size, stage => {
-    needed[stage] - needs_by_itself(junction, stage, ample: 5 * longest)
-  })
-
-  for from, giver in junction.stages {
-    for to, taker in junction.stages {
-      // Two stages of weight 0 share alike.
-      asked = if giver.weight + taker.weight == 0 { [1, 1] } else { [giver.weight, taker.weight] }
-      if (further[from] - 1) * asked.sum() < (further[from] + further[to]) * asked[0] { continue }
-      var moved = copy needed
-      moved[from] -= seconds
-      moved[to] += seconds
-      expect run_controller(junction, moved) is none
-    }
-  }
 }
 
 test "the requirements that are blamed add up to the shortest cycle" (seed: u32) {

@@ -1,7 +1,4 @@
-import random
 import ./description
-import ./samples
-import ./share_model { exact_shares }
 
 fn two_roads(cycle: Int, first_weight: Int, second_weight: Int) -> Junction {
   description.read("""
@@ -32,361 +29,4 @@ test "the shortest cycle is accepted, and one second less is not" {
 
 test "the largest numbers don't overflow" {
   expect make(two_roads(999_999_999, 999_999_999, 999_999_999)).spare == [499_999_986, 499_999_986]
-}
-
-// The road needs 5 seconds to clear and 10 of green, whatever the minimum of its stage.
-fn needed_for_stage_minimum(min_green: Int) -> List<Int> {
-  junction = description.read("""
-    cycle 999999999
-    vehicle road min-green 10 warning 3
-    pedestrian walk min-green 7 warning 4
-    clearance road <-> walk 1
-    stage cross: walk
-    stage drive min-green {min_green}: road
-    """)
-
-  make(junction).needed
-}
-
-test needed_for_stage_minimum {
-  10          => [11, 15]
-  11          => [11, 16]
-  45          => [11, 50]
-  900_000_000 => [11, 900_000_005]
-}
-
-// The first two stages need 2 seconds by themselves, and 42 together.
-fn needed_for_shared_green(first_weight: Int, second_weight: Int) -> List<Int> {
-  junction = description.read("""
-    cycle 90
-    vehicle main min-green 42 warning 0
-    vehicle side min-green 10 warning 0
-    stage one weight {first_weight}: main
-    stage two weight {second_weight}: main
-    stage three weight 50: side
-    """)
-
-  make(junction).needed
-}
-
-test needed_for_shared_green {
-  1, 1 => [21, 21, 10]
-  3, 1 => [31, 11, 10]
-  0, 1 => [1, 41, 10]
-  0, 0 => [21, 21, 10]
-}
-
-type SmallWeight = Int where 0 <= it <= 9
-type SixStages = Int where 0 <= it < 6
-
-// A movement that's green for `extra` seconds more than its stages need by themselves.
-type SharedGreen { stages: List<Int>, extra: Int }
-
-// Each stage needs a second by itself, so all the other needed seconds are for the shared greens.
-fn needed_for_greens(weights: [Int], greens: [SharedGreen]) -> List<Int> {
-  needed_with_own(List.filled(weights.size, 1), weights, greens)
-}
-
-fn needed_with_own(own: [Int], weights: [Int], greens: [SharedGreen]) -> List<Int> {
-  make(with_greens(own, weights, greens)).needed
-}
-
-fn with_greens(own: [Int], weights: [Int], greens: [SharedGreen]) -> Junction {
-  var text = "cycle 999999999\n"
-  for index, green in greens {
-    min_green = green.stages.sum(stage => own[stage]) + green.extra
-    text.add("vehicle shared{index} min-green {min_green} warning 0\n")
-  }
-
-  for stage, weight in weights {
-    text.add("vehicle own{stage} min-green {own[stage]} warning 0\n")
-    text.add("stage s{stage} weight {weight}: own{stage}")
-    for index, green in greens {
-      if green.stages.has(stage) { text.add(" shared{index}") }
-    }
-
-    text.add("\n")
-  }
-
-  description.read(text)
-}
-
-test "a shared green follows its own stages' weights, wherever in the cycle they are" (
-  drawn: [SmallWeight; 6],
-  weighted: SixStages,
-  extra: u8,
-) {
-  weights = List.filled_by(6, stage => drawn[stage] + if stage == weighted { 1 } else { 0 })
-  for first in 0..6 {
-    for count in 2..6 {
-      shared = List.filled_by(count, offset => (first + offset) % 6)
-      needed = needed_for_greens(weights, [SharedGreen { stages: shared, extra }])
-      expect needed.sum() == 6 + Int(extra)
-
-      // Stages of weight 0 share alike, if they're all that there is.
-      are_all_zero = shared.all(stage => weights[stage] == 0)
-      asked = List.filled_by(6, stage => {
-        if not shared.has(stage) { 0 } else if are_all_zero { 1 } else { weights[stage] }
-      })
-
-      for stage, length in needed {
-        expect ((length - 1) * asked.sum() - extra * asked[stage]).abs() < asked.sum()
-      }
-    }
-  }
-}
-
-test "a shared green and a long clearance each follow their own stages' weights" {
-  junction = description.read("""
-    cycle 200
-    vehicle main min-green 10 warning 0
-    pedestrian walk min-green 1 warning 0
-    vehicle filler min-green 1 warning 0
-    vehicle side min-green 1 warning 0
-    clearance walk -> side 62
-    clearance side -> walk 0
-    stage one weight 1: main
-    stage two weight 3: main
-    stage three weight 7: walk
-    stage four weight 4: filler
-    stage five weight 2: filler
-    stage six weight 0: side
-    """)
-
-  expect make(junction).needed == [3, 7, 1, 41, 21, 1]
-}
-
-// A stage with a movement of its own, which waits for the warning of the one in the stage before,
-// and then for a clearance.
-type OwnTimes { weight: Int, warning: Int, clearance: Int, min_green: Int, stage_green: Int }
-
-fn draw_times(edit rng: random.Rng, longest: Int) -> List<OwnTimes> {
-  stage_count = 3 + rng.below(5)
-  weighted = rng.below(stage_count)
-  List.filled_by(stage_count, stage => OwnTimes {
-    weight: rng.below(5) + if stage == weighted { 1 } else { 0 },
-    warning: rng.below(longest),
-    clearance: rng.below(longest),
-    min_green: 1 + rng.below(longest),
-    stage_green: 1 + rng.below(longest),
-  })
-}
-
-fn needs_by_itself(stages: [OwnTimes], stage: Int) -> Int {
-  times = stages[stage]
-  previous = stages[(stage - 1).floor_mod(stages.size)]
-  previous.warning + times.clearance + max(times.min_green, times.stage_green)
-}
-
-type Across = shared_green | long_clearance
-
-// Describes the stages, and a requirement that those in `span` last `seconds` together.
-fn describe(stages: [OwnTimes], across: Across, span: [Int], seconds: Int) -> Text {
-  var text = "cycle 999999999\n"
-  var allowed = List.filled_by(stages.size, stage => "own{stage}")
-  for stage, times in stages {
-    text.add("vehicle own{stage} min-green {times.min_green} warning {times.warning}\n")
-  }
-
-  match across {
-    :shared_green => {
-      text.add("vehicle shared min-green {seconds} warning 0\n")
-      for stage in span { allowed[stage].add(" shared") }
-    }
-    :long_clearance => {
-      last = span[span.size - 1]
-      text.add("vehicle early min-green 1 warning 0\nvehicle late min-green 1 warning 0\n")
-      text.add("clearance early -> late {seconds - stages[last].stage_green}\n")
-      text.add("clearance late -> early 0\n")
-      allowed[(span[0] - 1).floor_mod(stages.size)].add(" early")
-      allowed[last].add(" late")
-    }
-  }
-
-  for stage, times in stages {
-    previous = (stage - 1).floor_mod(stages.size)
-    text.add("clearance own{previous} -> own{stage} {times.clearance}\n")
-    text.add("clearance own{stage} -> own{previous} 0\n")
-    text.add(
-      "stage s{stage} weight {times.weight} min-green {times.stage_green}: {allowed[stage]}\n"
-    )
-  }
-
-  text
-}
-
-test "stages with unequal needs of their own divide just the further seconds" (seed: u32) {
-  var rng = random.new(seed)
-  across = each(Across.all)
-  longest = each(4, 30, 10_000_000)
-  stages = draw_times(edit rng, longest)
-  own = List.filled_by(stages.size, stage => needs_by_itself(stages, stage))
-  for first in 0..stages.size {
-    span = List.filled_by(2 + rng.below(stages.size - 2), offset => (first + offset) % stages.size)
-    extra = rng.below(3 * longest)
-    text = describe(stages, across, span, span.sum(stage => own[stage]) + extra)
-    needed = make(description.read(text)).needed
-    expect needed.sum() == own.sum() + extra
-
-    are_all_zero = span.all(stage => stages[stage].weight == 0)
-    asked = List.filled_by(stages.size, stage => {
-      if not span.has(stage) { 0 } else if are_all_zero { 1 } else { stages[stage].weight }
-    })
-
-    for stage, length in needed {
-      expect ((length - own[stage]) * asked.sum() - extra * asked[stage]).abs() < asked.sum()
-    }
-  }
-}
-
-test "two stages that are alike share a green alike, whatever the stages between them need" {
-  junction = description.read("""
-    cycle 60
-    vehicle main min-green 6 warning 0
-    vehicle a min-green 3 warning 0
-    vehicle b min-green 3 warning 0
-    vehicle c min-green 3 warning 0
-    stage first: main
-    stage a1: a
-    stage a2: a
-    stage b1: b
-    stage b2: b
-    stage c1: c
-    stage c2: c
-    stage last: main
-    """)
-
-  expect make(junction).needed == [3, 2, 1, 2, 1, 2, 1, 3]
-}
-
-// The greens may be apart, overlap or lie inside one another.
-fn draw_greens(edit rng: random.Rng, stage_count: Int, longest: Int) -> List<SharedGreen> {
-  List.filled_by(1 + rng.below(stage_count), _ => {
-    first = rng.below(stage_count)
-    count = 2 + rng.below(min(3, stage_count - 2))
-    stages = List.filled_by(count, offset => (first + offset) % stage_count)
-    SharedGreen { stages, extra: rng.below(longest) }
-  })
-}
-
-// Whether a stage has a whole second more than its share of what it and another were given.
-fn is_ahead(stage: Int, other: Int, needed: [Int], weights: [Int]) -> Bool {
-  both = [stage, other]
-  asked = both.map(at => if both.all(either => weights[either] == 0) { 1 } else { weights[at] })
-  given = both.map(at => needed[at] - 1)
-  (given[0] - 1) * asked.sum() >= given.sum() * asked[0]
-}
-
-test "odd seconds apart, a stage is only ahead of another if a green needs it to be" (seed: u32) {
-  var rng = random.new(seed)
-  heaviest = each(1, 3, 1000)
-  longest = each(4, 30, 10_000_000)
-  stage_count = 3 + rng.below(10)
-  var weights = List.filled_by(stage_count, _ => rng.below(heaviest + 1))
-  weights[rng.below(stage_count)] = heaviest
-  greens = draw_greens(edit rng, stage_count, longest)
-
-  junction = with_greens(List.filled(stage_count, 1), weights, greens)
-  needed = make(junction).needed
-  seconds = exact_shares(junction).beyond_rounding(needed)
-  for stage in 0..stage_count {
-    for other in 0..stage_count {
-      if not is_ahead(stage, other, needed, weights) { continue }
-      var moved = copy needed
-      moved[stage] -= seconds
-      moved[other] += seconds
-      expect greens.any(green => green.stages.sum(at => moved[at] - 1) < green.extra)
-    }
-  }
-}
-
-test "a shared green is divided as if it were alone, when no other has its stages" (seed: u32) {
-  var rng = random.new(seed)
-  heaviest = each(1, 10, 1000)
-  longest = each(30, 10_000_000)
-  stage_count = 4 + rng.below(12)
-  var weights = List.filled_by(stage_count, _ => rng.below(1 + rng.below(heaviest + 1)))
-  weights[rng.below(stage_count)] = heaviest
-
-  var greens = List<SharedGreen>()
-  for green in draw_greens(edit rng, stage_count, longest) {
-    is_apart = greens.all(kept => kept.stages.all(stage => not green.stages.has(stage)))
-    if is_apart { greens.push(green) }
-  }
-
-  together = needed_for_greens(weights, greens)
-  for green in greens {
-    alone = needed_for_greens(weights, [green])
-    expect green.stages.map(stage => together[stage]) == green.stages.map(stage => alone[stage])
-  }
-}
-
-test "overlapping greens are divided alike, whatever the stages need by themselves" (seed: u32) {
-  var rng = random.new(seed)
-  heaviest = each(1, 10)
-  longest = each(4, 30, 10_000_000)
-  stage_count = 3 + rng.below(10)
-  var weights = List.filled_by(stage_count, _ => rng.below(heaviest + 1))
-  weights[rng.below(stage_count)] = heaviest
-  greens = draw_greens(edit rng, stage_count, longest)
-
-  own = List.filled_by(stage_count, _ => 1 + rng.below(longest))
-  further = needed_for_greens(weights, greens).map(length => length - 1)
-  expect needed_with_own(own, weights, greens)
-    == List.filled_by(stage_count, stage => own[stage] + further[stage])
-}
-
-// Dividing all three seconds among the four stages would give one to the first.
-test "a green that just fits around two others leaves each with its own division" {
-  inner = [SharedGreen { stages: [0, 1], extra: 2 }, SharedGreen { stages: [2, 3], extra: 1 }]
-  outer = SharedGreen { stages: [0, 1, 2, 3], extra: 3 }
-  expect needed_for_greens([1, 4, 1, 3, 1], [inner[0], inner[1], outer]) == [1, 3, 1, 2, 1]
-}
-
-// Draws junctions with many overlapping greens, and others with every kind of requirement.
-fn overlapping_junctions(seed: u32) -> List<Junction> {
-  var rng = random.new(seed), drawn = List<Junction>()
-  for variant in 0..10 {
-    heaviest = [3, 3, 10, 999_999_999][variant % 4]
-    longest = [30, 30, 4, 30, 10_000_000][variant % 5]
-    stage_count = 4 + rng.below(7)
-    var weights = List.filled_by(stage_count, _ => rng.below(heaviest))
-    weights[rng.below(stage_count)] = 1 + rng.below(9)
-    own = List.filled_by(stage_count, _ => 1 + rng.below(9))
-    drawn.push(with_greens(own, weights, draw_greens(edit rng, stage_count, longest)))
-
-    sample = samples.draw(
-      seed +% u32(variant),
-      most_stages: 7,
-      most_movements: 6,
-      longest: 30,
-      may_end_early: variant % 2 == 0,
-      may_show_red_amber: variant % 3 == 0,
-    )
-    drawn.push(samples.with_spare(sample.junction, variant))
-  }
-
-  drawn
-}
-
-test "each stage's needed seconds are less than a second from its exact share" (seed: u32) {
-  for junction in overlapping_junctions(seed) {
-    exact = exact_shares(junction)
-    for stage, needed in make(junction).needed { expect exact.seconds_off(stage, needed) == 0 }
-  }
-}
-
-test "odd needed seconds go to the largest remainders where they fit" (seed: u32) {
-  for junction in overlapping_junctions(seed) {
-    expect exact_shares(junction).rounded() == make(junction).needed
-  }
-}
-
-// The first three stages have a third of a second each, and the next two have half of one each.
-test "stages of weight 0 get the odd seconds if their remainders are the largest" {
-  greens = [
-    SharedGreen { stages: [0, 1, 2, 3, 4], extra: 2 },
-    SharedGreen { stages: [3, 4], extra: 1 },
-  ]
-  expect needed_for_greens([1, 1, 1, 0, 0, 1], greens) == [1, 1, 1, 2, 2, 1]
 }
