@@ -48,40 +48,91 @@ test needed_for_shared_green {
   0, 0 => [21, 21, 10]
 }
 
-type SmallWeight = Int where 0 <= it <= 9
-type SixStages = Int where 0 <= it < 6
-
-// A movement that's green for `extra` seconds more than its stages need by themselves.
-type SharedGreen { stages: List<Int>, extra: Int }
-
-// Each stage needs a second by itself, so all the other needed seconds are for the shared greens.
-fn needed_for_greens(weights: [Int], greens: [SharedGreen]) -> List<Int> {
-  needed_with_own(List.filled(weights.size, 1), weights, greens)
+// A stage with a movement of its own. If it has a clearance, that movement waits for the warning of
+// the one in the stage before, and then for the clearance.
+type OwnTimes {
+  weight: Int,
+  warning: Int = 0,
+  clearance: Int? = none,
+  min_green: Int = 1,
+  stage_green: Int = 1,
 }
 
-fn needed_with_own(own: [Int], weights: [Int], greens: [SharedGreen]) -> List<Int> {
-  make(with_greens(own, weights, greens)).needed
+type Cause = shared_green | long_clearance
+
+// A requirement that some stages in a row last `extra` seconds more than they need by themselves.
+type Across { stages: List<Int>, extra: Int, cause: Cause = :shared_green }
+
+// Stages of these weights, which each need one second by themselves.
+fn brief_stages(weights: [Int]) -> List<OwnTimes> { weights.map(weight => OwnTimes { weight }) }
+
+fn needs_by_itself(stages: [OwnTimes], stage: Int) -> Int {
+  times = stages[stage]
+  previous = stages[(stage - 1).floor_mod(stages.size)]
+  wait = if times.clearance is some(clearance) { previous.warning + clearance } else { 0 }
+  wait + max(times.min_green, times.stage_green)
 }
 
-fn with_greens(own: [Int], weights: [Int], greens: [SharedGreen]) -> Junction {
+fn junction_of(stages: [OwnTimes], required: [Across]) -> Junction {
   var text = "cycle 999999999\n"
-  for index, green in greens {
-    min_green = green.stages.sum(stage => own[stage]) + green.extra
-    text.add("vehicle shared{index} min-green {min_green} warning 0\n")
+  var allowed = List.filled_by(stages.size, stage => "own{stage}")
+  for stage, times in stages {
+    text.add("vehicle own{stage} min-green {times.min_green} warning {times.warning}\n")
   }
 
-  for stage, weight in weights {
-    text.add("vehicle own{stage} min-green {own[stage]} warning 0\n")
-    text.add("stage s{stage} weight {weight}: own{stage}")
-    for index, green in greens {
-      if green.stages.has(stage) { text.add(" shared{index}") }
+  for at, across in required {
+    seconds = across.stages.sum(stage => needs_by_itself(stages, stage)) + across.extra
+    match across.cause {
+      :shared_green => {
+        text.add("vehicle shared{at} min-green {seconds} warning 0\n")
+        for stage in across.stages { allowed[stage].add(" shared{at}") }
+      }
+      :long_clearance => {
+        last = across.stages[across.stages.size - 1]
+        text.add("vehicle leaving{at} min-green 1 warning 0\n")
+        text.add("vehicle entering{at} min-green 1 warning 0\n")
+        text.add("clearance leaving{at} -> entering{at} {seconds - stages[last].stage_green}\n")
+        text.add("clearance entering{at} -> leaving{at} 0\n")
+        allowed[(across.stages[0] - 1).floor_mod(stages.size)].add(" leaving{at}")
+        allowed[last].add(" entering{at}")
+      }
+    }
+  }
+
+  for stage, times in stages {
+    if times.clearance is some(clearance) {
+      previous = (stage - 1).floor_mod(stages.size)
+      text.add("clearance own{previous} -> own{stage} {clearance}\n")
+      text.add("clearance own{stage} -> own{previous} 0\n")
     }
 
-    text.add("\n")
+    text.add(
+      "stage s{stage} weight {times.weight} min-green {times.stage_green}: {allowed[stage]}\n"
+    )
   }
 
   description.read(text)
 }
+
+// Expects just the extra seconds to be divided, by the weights of just the stages that they span.
+fn expect_divided_by_weight(stages: [OwnTimes], across: Across) {
+  needed = make(junction_of(stages, [across])).needed
+  further = List.filled_by(stages.size, stage => needed[stage] - needs_by_itself(stages, stage))
+  expect further.sum() == across.extra
+
+  // Stages of weight 0 share alike, if they're all that there is.
+  are_all_zero = across.stages.all(stage => stages[stage].weight == 0)
+  asked = List.filled_by(stages.size, stage => {
+    if not across.stages.has(stage) { 0 } else if are_all_zero { 1 } else { stages[stage].weight }
+  })
+
+  for stage, seconds in further {
+    expect (seconds * asked.sum() - across.extra * asked[stage]).abs() < asked.sum()
+  }
+}
+
+type SmallWeight = Int where 0 <= it <= 9
+type SixStages = Int where 0 <= it < 6
 
 test "a shared green follows its own stages' weights, wherever in the cycle they are" (
   drawn: [SmallWeight; 6],
@@ -92,18 +143,7 @@ test "a shared green follows its own stages' weights, wherever in the cycle they
   for first in 0..6 {
     for count in 2..6 {
       shared = List.filled_by(count, offset => (first + offset) % 6)
-      needed = needed_for_greens(weights, [SharedGreen { stages: shared, extra }])
-      expect needed.sum() == 6 + Int(extra)
-
-      // Stages of weight 0 share alike, if they're all that there is.
-      are_all_zero = shared.all(stage => weights[stage] == 0)
-      asked = List.filled_by(6, stage => {
-        if not shared.has(stage) { 0 } else if are_all_zero { 1 } else { weights[stage] }
-      })
-
-      for stage, length in needed {
-        expect ((length - 1) * asked.sum() - extra * asked[stage]).abs() < asked.sum()
-      }
+      expect_divided_by_weight(brief_stages(weights), Across { stages: shared, extra })
     }
   }
 }
@@ -128,10 +168,6 @@ test "a shared green and a long clearance each follow their own stages' weights"
   expect make(junction).needed == [3, 7, 1, 41, 21, 1]
 }
 
-// A stage with a movement of its own, which waits for the warning of the one in the stage before,
-// and then for a clearance.
-type OwnTimes { weight: Int, warning: Int, clearance: Int, min_green: Int, stage_green: Int }
-
 fn draw_times(edit rng: random.Rng, longest: Int) -> List<OwnTimes> {
   stage_count = 3 + rng.below(5)
   weighted = rng.below(stage_count)
@@ -144,70 +180,14 @@ fn draw_times(edit rng: random.Rng, longest: Int) -> List<OwnTimes> {
   })
 }
 
-fn needs_by_itself(stages: [OwnTimes], stage: Int) -> Int {
-  times = stages[stage]
-  previous = stages[(stage - 1).floor_mod(stages.size)]
-  previous.warning + times.clearance + max(times.min_green, times.stage_green)
-}
-
-type Across = shared_green | long_clearance
-
-// Describes the stages, and a requirement that those in `span` last `seconds` together.
-fn describe(stages: [OwnTimes], across: Across, span: [Int], seconds: Int) -> Text {
-  var text = "cycle 999999999\n"
-  var allowed = List.filled_by(stages.size, stage => "own{stage}")
-  for stage, times in stages {
-    text.add("vehicle own{stage} min-green {times.min_green} warning {times.warning}\n")
-  }
-
-  match across {
-    :shared_green => {
-      text.add("vehicle shared min-green {seconds} warning 0\n")
-      for stage in span { allowed[stage].add(" shared") }
-    }
-    :long_clearance => {
-      last = span[span.size - 1]
-      text.add("vehicle early min-green 1 warning 0\nvehicle late min-green 1 warning 0\n")
-      text.add("clearance early -> late {seconds - stages[last].stage_green}\n")
-      text.add("clearance late -> early 0\n")
-      allowed[(span[0] - 1).floor_mod(stages.size)].add(" early")
-      allowed[last].add(" late")
-    }
-  }
-
-  for stage, times in stages {
-    previous = (stage - 1).floor_mod(stages.size)
-    text.add("clearance own{previous} -> own{stage} {times.clearance}\n")
-    text.add("clearance own{stage} -> own{previous} 0\n")
-    text.add(
-      "stage s{stage} weight {times.weight} min-green {times.stage_green}: {allowed[stage]}\n"
-    )
-  }
-
-  text
-}
-
 test "stages with unequal needs of their own divide just the further seconds" (seed: u32) {
   var rng = random.new(seed)
-  across = each(Across.all)
+  cause = each(Cause.all)
   longest = each(4, 30, 10_000_000)
   stages = draw_times(edit rng, longest)
-  own = List.filled_by(stages.size, stage => needs_by_itself(stages, stage))
   for first in 0..stages.size {
     span = List.filled_by(2 + rng.below(stages.size - 2), offset => (first + offset) % stages.size)
-    extra = rng.below(3 * longest)
-    text = describe(stages, across, span, span.sum(stage => own[stage]) + extra)
-    needed = make(description.read(text)).needed
-    expect needed.sum() == own.sum() + extra
-
-    are_all_zero = span.all(stage => stages[stage].weight == 0)
-    asked = List.filled_by(stages.size, stage => {
-      if not span.has(stage) { 0 } else if are_all_zero { 1 } else { stages[stage].weight }
-    })
-
-    for stage, length in needed {
-      expect ((length - own[stage]) * asked.sum() - extra * asked[stage]).abs() < asked.sum()
-    }
+    expect_divided_by_weight(stages, Across { stages: span, extra: rng.below(3 * longest), cause })
   }
 }
 
@@ -232,12 +212,12 @@ test "two stages that are alike share a green alike, whatever the stages between
 }
 
 // The greens may be apart, overlap or lie inside one another.
-fn draw_greens(edit rng: random.Rng, stage_count: Int, longest: Int) -> List<SharedGreen> {
+fn draw_greens(edit rng: random.Rng, stage_count: Int, longest: Int) -> List<Across> {
   List.filled_by(1 + rng.below(stage_count), _ => {
     first = rng.below(stage_count)
     count = 2 + rng.below(min(3, stage_count - 2))
     stages = List.filled_by(count, offset => (first + offset) % stage_count)
-    SharedGreen { stages, extra: rng.below(longest) }
+    Across { stages, extra: rng.below(longest) }
   })
 }
 
@@ -258,7 +238,7 @@ test "odd seconds apart, a stage is only ahead of another if a green needs it to
   weights[rng.below(stage_count)] = heaviest
   greens = draw_greens(edit rng, stage_count, longest)
 
-  junction = with_greens(List.filled(stage_count, 1), weights, greens)
+  junction = junction_of(brief_stages(weights), greens)
   needed = make(junction).needed
   seconds = share_model.exact_shares(junction).beyond_rounding(needed)
   for stage in 0..stage_count {
@@ -280,15 +260,15 @@ test "a shared green is divided as if it were alone, when no other has its stage
   var weights = List.filled_by(stage_count, _ => rng.below(1 + rng.below(heaviest + 1)))
   weights[rng.below(stage_count)] = heaviest
 
-  var greens = List<SharedGreen>()
+  var greens = List<Across>()
   for green in draw_greens(edit rng, stage_count, longest) {
     is_apart = greens.all(kept => kept.stages.all(stage => not green.stages.has(stage)))
     if is_apart { greens.push(green) }
   }
 
-  together = needed_for_greens(weights, greens)
+  together = make(junction_of(brief_stages(weights), greens)).needed
   for green in greens {
-    alone = needed_for_greens(weights, [green])
+    alone = make(junction_of(brief_stages(weights), [green])).needed
     expect green.stages.map(stage => together[stage]) == green.stages.map(stage => alone[stage])
   }
 }
@@ -302,17 +282,18 @@ test "overlapping greens are divided alike, whatever the stages need by themselv
   weights[rng.below(stage_count)] = heaviest
   greens = draw_greens(edit rng, stage_count, longest)
 
-  own = List.filled_by(stage_count, _ => 1 + rng.below(longest))
-  further = needed_for_greens(weights, greens).map(length => length - 1)
-  expect needed_with_own(own, weights, greens)
-    == List.filled_by(stage_count, stage => own[stage] + further[stage])
+  stages = weights.map(weight => OwnTimes { weight, min_green: 1 + rng.below(longest) })
+  further = make(junction_of(brief_stages(weights), greens)).needed.map(length => length - 1)
+  expect make(junction_of(stages, greens)).needed
+    == List.filled_by(stage_count, stage => stages[stage].min_green + further[stage])
 }
 
 // Dividing all three seconds among the four stages would give one to the first.
 test "a green that just fits around two others leaves each with its own division" {
-  inner = [SharedGreen { stages: [0, 1], extra: 2 }, SharedGreen { stages: [2, 3], extra: 1 }]
-  outer = SharedGreen { stages: [0, 1, 2, 3], extra: 3 }
-  expect needed_for_greens([1, 4, 1, 3, 1], [inner[0], inner[1], outer]) == [1, 3, 1, 2, 1]
+  inner = [Across { stages: [0, 1], extra: 2 }, Across { stages: [2, 3], extra: 1 }]
+  outer = Across { stages: [0, 1, 2, 3], extra: 3 }
+  junction = junction_of(brief_stages([1, 4, 1, 3, 1]), [inner[0], inner[1], outer])
+  expect make(junction).needed == [1, 3, 1, 2, 1]
 }
 
 // Draws junctions with many overlapping greens, and others with every kind of requirement.
@@ -324,8 +305,8 @@ fn overlapping_junctions(seed: u32) -> List<Junction> {
     stage_count = 4 + rng.below(7)
     var weights = List.filled_by(stage_count, _ => rng.below(heaviest))
     weights[rng.below(stage_count)] = 1 + rng.below(9)
-    own = List.filled_by(stage_count, _ => 1 + rng.below(9))
-    drawn.push(with_greens(own, weights, draw_greens(edit rng, stage_count, longest)))
+    stages = weights.map(weight => OwnTimes { weight, min_green: 1 + rng.below(9) })
+    drawn.push(junction_of(stages, draw_greens(edit rng, stage_count, longest)))
 
     sample = samples.draw(
       seed +% u32(variant),
@@ -356,11 +337,8 @@ test "odd needed seconds go to the largest remainders where they fit" (seed: u32
 
 // The first three stages have a third of a second each, and the next two have half of one each.
 test "stages of weight 0 get the odd seconds if their remainders are the largest" {
-  greens = [
-    SharedGreen { stages: [0, 1, 2, 3, 4], extra: 2 },
-    SharedGreen { stages: [3, 4], extra: 1 },
-  ]
-  expect needed_for_greens([1, 1, 1, 0, 0, 1], greens) == [1, 1, 1, 2, 2, 1]
+  greens = [Across { stages: [0, 1, 2, 3, 4], extra: 2 }, Across { stages: [3, 4], extra: 1 }]
+  expect make(junction_of(brief_stages([1, 1, 1, 0, 0, 1]), greens)).needed == [1, 1, 1, 2, 2, 1]
 }
 
 test "odd seconds apart, a stage of weight 0 has none that a weighted one could take" (seed: u32) {
