@@ -1,6 +1,6 @@
 // A model of the exact shares, for a few stages. It lists every closed chain of gaps, and the
 // stages fit in the least cycle so long as each chain fits in its laps. It calls nothing in
-// shares.stet.
+// shares.stet, but takes the gaps and the least cycle from the compiler.
 import big { Integer }
 import ./junction { Junction }
 import ./requirements

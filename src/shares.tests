@@ -1,52 +1,12 @@
-// Tests which stages get the needed seconds.
+// Tests which stages get the needed seconds. After the builder of their junctions come worked
+// examples, rules that need no model, the exact model, and checks of what that model takes on
+// trust.
 import random
 import ./controller_model { run_controller }
 import ./description
 import ./plan { make }
 import ./samples
 import ./share_model
-
-// The road needs 5 seconds to clear and 10 of green, whatever the minimum of its stage.
-fn needed_for_stage_minimum(min_green: Int) -> List<Int> {
-  junction = description.read("""
-    cycle 999999999
-    vehicle road min-green 10 warning 3
-    pedestrian walk min-green 7 warning 4
-    clearance road <-> walk 1
-    stage cross: walk
-    stage drive min-green {min_green}: road
-    """)
-
-  make(junction).needed
-}
-
-test needed_for_stage_minimum {
-  10          => [11, 15]
-  11          => [11, 16]
-  45          => [11, 50]
-  900_000_000 => [11, 900_000_005]
-}
-
-// The first two stages need 2 seconds by themselves, and 42 together.
-fn needed_for_shared_green(first_weight: Int, second_weight: Int) -> List<Int> {
-  junction = description.read("""
-    cycle 90
-    vehicle main min-green 42 warning 0
-    vehicle side min-green 10 warning 0
-    stage one weight {first_weight}: main
-    stage two weight {second_weight}: main
-    stage three weight 50: side
-    """)
-
-  make(junction).needed
-}
-
-test needed_for_shared_green {
-  1, 1 => [21, 21, 10]
-  3, 1 => [31, 11, 10]
-  0, 1 => [1, 41, 10]
-  0, 0 => [21, 21, 10]
-}
 
 // A stage with a movement of its own. If it has a clearance, that movement waits for the warning of
 // the one in the stage before, and then for the clearance.
@@ -114,6 +74,128 @@ fn junction_of(stages: [OwnTimes], required: [Across]) -> Junction {
   description.read(text)
 }
 
+fn draw_times(edit rng: random.Rng, longest: Int) -> List<OwnTimes> {
+  stage_count = 3 + rng.below(5)
+  weighted = rng.below(stage_count)
+  List.filled_by(stage_count, stage => OwnTimes {
+    weight: rng.below(5) + if stage == weighted { 1 } else { 0 },
+    warning: rng.below(longest),
+    clearance: rng.below(longest),
+    min_green: 1 + rng.below(longest),
+    stage_green: 1 + rng.below(longest),
+  })
+}
+
+// The greens may be apart, overlap or lie inside one another.
+fn draw_greens(edit rng: random.Rng, stage_count: Int, longest: Int) -> List<Across> {
+  List.filled_by(1 + rng.below(stage_count), _ => {
+    first = rng.below(stage_count)
+    count = 2 + rng.below(min(3, stage_count - 2))
+    stages = List.filled_by(count, offset => (first + offset) % stage_count)
+    Across { stages, extra: rng.below(longest) }
+  })
+}
+
+// These examples were worked out by hand.
+
+// The road needs 5 seconds to clear and 10 of green, whatever the minimum of its stage.
+fn needed_for_stage_minimum(min_green: Int) -> List<Int> {
+  junction = description.read("""
+    cycle 999999999
+    vehicle road min-green 10 warning 3
+    pedestrian walk min-green 7 warning 4
+    clearance road <-> walk 1
+    stage cross: walk
+    stage drive min-green {min_green}: road
+    """)
+
+  make(junction).needed
+}
+
+test needed_for_stage_minimum {
+  10          => [11, 15]
+  11          => [11, 16]
+  45          => [11, 50]
+  900_000_000 => [11, 900_000_005]
+}
+
+// The first two stages need 2 seconds by themselves, and 42 together.
+fn needed_for_shared_green(first_weight: Int, second_weight: Int) -> List<Int> {
+  junction = description.read("""
+    cycle 90
+    vehicle main min-green 42 warning 0
+    vehicle side min-green 10 warning 0
+    stage one weight {first_weight}: main
+    stage two weight {second_weight}: main
+    stage three weight 50: side
+    """)
+
+  make(junction).needed
+}
+
+test needed_for_shared_green {
+  1, 1 => [21, 21, 10]
+  3, 1 => [31, 11, 10]
+  0, 1 => [1, 41, 10]
+  0, 0 => [21, 21, 10]
+}
+
+test "a shared green and a long clearance each follow their own stages' weights" {
+  junction = description.read("""
+    cycle 200
+    vehicle main min-green 10 warning 0
+    pedestrian walk min-green 1 warning 0
+    vehicle filler min-green 1 warning 0
+    vehicle side min-green 1 warning 0
+    clearance walk -> side 62
+    clearance side -> walk 0
+    stage one weight 1: main
+    stage two weight 3: main
+    stage three weight 7: walk
+    stage four weight 4: filler
+    stage five weight 2: filler
+    stage six weight 0: side
+    """)
+
+  expect make(junction).needed == [3, 7, 1, 41, 21, 1]
+}
+
+test "two stages that are alike share a green alike, whatever the stages between them need" {
+  junction = description.read("""
+    cycle 60
+    vehicle main min-green 6 warning 0
+    vehicle a min-green 3 warning 0
+    vehicle b min-green 3 warning 0
+    vehicle c min-green 3 warning 0
+    stage first: main
+    stage a1: a
+    stage a2: a
+    stage b1: b
+    stage b2: b
+    stage c1: c
+    stage c2: c
+    stage last: main
+    """)
+
+  expect make(junction).needed == [3, 2, 1, 2, 1, 2, 1, 3]
+}
+
+// Dividing all three seconds among the four stages would give one to the first.
+test "a green that just fits around two others leaves each with its own division" {
+  inner = [Across { stages: [0, 1], extra: 2 }, Across { stages: [2, 3], extra: 1 }]
+  outer = Across { stages: [0, 1, 2, 3], extra: 3 }
+  junction = junction_of(brief_stages([1, 4, 1, 3, 1]), [inner[0], inner[1], outer])
+  expect make(junction).needed == [1, 3, 1, 2, 1]
+}
+
+// The first three stages have a third of a second each, and the next two have half of one each.
+test "stages of weight 0 get the odd seconds if their remainders are the largest" {
+  greens = [Across { stages: [0, 1, 2, 3, 4], extra: 2 }, Across { stages: [3, 4], extra: 1 }]
+  expect make(junction_of(brief_stages([1, 1, 1, 0, 0, 1]), greens)).needed == [1, 1, 1, 2, 2, 1]
+}
+
+// These rules give the answer for one requirement, or compare the answers for two junctions.
+
 // Expects just the extra seconds to be divided, by the weights of just the stages that they span.
 fn expect_divided_by_weight(stages: [OwnTimes], across: Across) {
   needed = make(junction_of(stages, [across])).needed
@@ -148,38 +230,6 @@ test "a shared green follows its own stages' weights, wherever in the cycle they
   }
 }
 
-test "a shared green and a long clearance each follow their own stages' weights" {
-  junction = description.read("""
-    cycle 200
-    vehicle main min-green 10 warning 0
-    pedestrian walk min-green 1 warning 0
-    vehicle filler min-green 1 warning 0
-    vehicle side min-green 1 warning 0
-    clearance walk -> side 62
-    clearance side -> walk 0
-    stage one weight 1: main
-    stage two weight 3: main
-    stage three weight 7: walk
-    stage four weight 4: filler
-    stage five weight 2: filler
-    stage six weight 0: side
-    """)
-
-  expect make(junction).needed == [3, 7, 1, 41, 21, 1]
-}
-
-fn draw_times(edit rng: random.Rng, longest: Int) -> List<OwnTimes> {
-  stage_count = 3 + rng.below(5)
-  weighted = rng.below(stage_count)
-  List.filled_by(stage_count, stage => OwnTimes {
-    weight: rng.below(5) + if stage == weighted { 1 } else { 0 },
-    warning: rng.below(longest),
-    clearance: rng.below(longest),
-    min_green: 1 + rng.below(longest),
-    stage_green: 1 + rng.below(longest),
-  })
-}
-
 test "stages with unequal needs of their own divide just the further seconds" (seed: u32) {
   var rng = random.new(seed)
   cause = each(Cause.all)
@@ -188,67 +238,6 @@ test "stages with unequal needs of their own divide just the further seconds" (s
   for first in 0..stages.size {
     span = List.filled_by(2 + rng.below(stages.size - 2), offset => (first + offset) % stages.size)
     expect_divided_by_weight(stages, Across { stages: span, extra: rng.below(3 * longest), cause })
-  }
-}
-
-test "two stages that are alike share a green alike, whatever the stages between them need" {
-  junction = description.read("""
-    cycle 60
-    vehicle main min-green 6 warning 0
-    vehicle a min-green 3 warning 0
-    vehicle b min-green 3 warning 0
-    vehicle c min-green 3 warning 0
-    stage first: main
-    stage a1: a
-    stage a2: a
-    stage b1: b
-    stage b2: b
-    stage c1: c
-    stage c2: c
-    stage last: main
-    """)
-
-  expect make(junction).needed == [3, 2, 1, 2, 1, 2, 1, 3]
-}
-
-// The greens may be apart, overlap or lie inside one another.
-fn draw_greens(edit rng: random.Rng, stage_count: Int, longest: Int) -> List<Across> {
-  List.filled_by(1 + rng.below(stage_count), _ => {
-    first = rng.below(stage_count)
-    count = 2 + rng.below(min(3, stage_count - 2))
-    stages = List.filled_by(count, offset => (first + offset) % stage_count)
-    Across { stages, extra: rng.below(longest) }
-  })
-}
-
-// Whether a stage has a whole second more than its share of what it and another were given.
-fn is_ahead(stage: Int, other: Int, needed: [Int], weights: [Int]) -> Bool {
-  both = [stage, other]
-  asked = both.map(at => if both.all(either => weights[either] == 0) { 1 } else { weights[at] })
-  given = both.map(at => needed[at] - 1)
-  (given[0] - 1) * asked.sum() >= given.sum() * asked[0]
-}
-
-test "odd seconds apart, a stage is only ahead of another if a green needs it to be" (seed: u32) {
-  var rng = random.new(seed)
-  heaviest = each(1, 3, 1000)
-  longest = each(4, 30, 10_000_000)
-  stage_count = 3 + rng.below(10)
-  var weights = List.filled_by(stage_count, _ => rng.below(heaviest + 1))
-  weights[rng.below(stage_count)] = heaviest
-  greens = draw_greens(edit rng, stage_count, longest)
-
-  junction = junction_of(brief_stages(weights), greens)
-  needed = make(junction).needed
-  seconds = share_model.exact_shares(junction).beyond_rounding(needed)
-  for stage in 0..stage_count {
-    for other in 0..stage_count {
-      if not is_ahead(stage, other, needed, weights) { continue }
-      var moved = copy needed
-      moved[stage] -= seconds
-      moved[other] += seconds
-      expect greens.any(green => green.stages.sum(at => moved[at] - 1) < green.extra)
-    }
   }
 }
 
@@ -288,13 +277,7 @@ test "overlapping greens are divided alike, whatever the stages need by themselv
     == List.filled_by(stage_count, stage => stages[stage].min_green + further[stage])
 }
 
-// Dividing all three seconds among the four stages would give one to the first.
-test "a green that just fits around two others leaves each with its own division" {
-  inner = [Across { stages: [0, 1], extra: 2 }, Across { stages: [2, 3], extra: 1 }]
-  outer = Across { stages: [0, 1, 2, 3], extra: 3 }
-  junction = junction_of(brief_stages([1, 4, 1, 3, 1]), [inner[0], inner[1], outer])
-  expect make(junction).needed == [1, 3, 1, 2, 1]
-}
+// The model in share_model.tests gives the answer for any junction, down to its odd seconds.
 
 // Draws junctions with many overlapping greens, and others with every kind of requirement.
 fn overlapping_junctions(seed: u32) -> List<Junction> {
@@ -335,12 +318,44 @@ test "odd needed seconds go to the largest remainders where they fit" (seed: u32
   }
 }
 
-// The first three stages have a third of a second each, and the next two have half of one each.
-test "stages of weight 0 get the odd seconds if their remainders are the largest" {
-  greens = [Across { stages: [0, 1, 2, 3, 4], extra: 2 }, Across { stages: [3, 4], extra: 1 }]
-  expect make(junction_of(brief_stages([1, 1, 1, 0, 0, 1]), greens)).needed == [1, 1, 1, 2, 2, 1]
+// That model takes its gaps from requirements.stet, and grows the stages by the same rule as
+// shares.stet. So it would agree with a gap that's too long, or with a rule that's unfair. These
+// three tests catch both, since they ask the junction itself whether a stage that's ahead could
+// hand seconds to another. They use the model only to say how many seconds rounding could explain.
+
+// Whether a stage has a whole second more than its share of what it and another were given.
+fn is_ahead(stage: Int, other: Int, needed: [Int], weights: [Int]) -> Bool {
+  both = [stage, other]
+  asked = both.map(at => if both.all(either => weights[either] == 0) { 1 } else { weights[at] })
+  given = both.map(at => needed[at] - 1)
+  (given[0] - 1) * asked.sum() >= given.sum() * asked[0]
 }
 
+// Here the minimum greens that the junction was built from judge, so the times can be large.
+test "odd seconds apart, a stage is only ahead of another if a green needs it to be" (seed: u32) {
+  var rng = random.new(seed)
+  heaviest = each(1, 3, 1000)
+  longest = each(4, 30, 10_000_000)
+  stage_count = 3 + rng.below(10)
+  var weights = List.filled_by(stage_count, _ => rng.below(heaviest + 1))
+  weights[rng.below(stage_count)] = heaviest
+  greens = draw_greens(edit rng, stage_count, longest)
+
+  junction = junction_of(brief_stages(weights), greens)
+  needed = make(junction).needed
+  seconds = share_model.exact_shares(junction).beyond_rounding(needed)
+  for stage in 0..stage_count {
+    for other in 0..stage_count {
+      if not is_ahead(stage, other, needed, weights) { continue }
+      var moved = copy needed
+      moved[stage] -= seconds
+      moved[other] += seconds
+      expect greens.any(green => green.stages.sum(at => moved[at] - 1) < green.extra)
+    }
+  }
+}
+
+// Here the controller judges, so every kind of requirement is tried.
 test "odd seconds apart, a stage of weight 0 has none that a weighted one could take" (seed: u32) {
   drawn = samples.draw_each_kind(seed, most_stages: 7, most_movements: 8, longest: 15).junction
   junction = samples.with_spare(drawn, 0)
@@ -365,7 +380,8 @@ fn least_working_length(junction: Junction, stage: Int, ample: Int) -> Int {
   lengths[stage]
 }
 
-// Here the shared greens and the clearances overlap in any way.
+// Here the controller also finds what each stage needs by itself. The shared greens and the
+// clearances overlap in any way.
 test "beyond its own needs and odd seconds, a stage is only ahead if it must be" (seed: u32) {
   longest = 6
   drawn = samples.draw_each_kind(seed, most_stages: 6, most_movements: 5, longest: longest).junction
