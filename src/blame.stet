@@ -25,7 +25,7 @@ pub spec fn asked_seconds(junction: Junction, need: Need) -> Int {
     :min_green(at) => junction.movements.get(at)?.min_green else 0
     :stage_green(at) => junction.stages.get(at)?.min_green else 0
     :early_end(stage, movement) => early_seconds(junction, stage, movement)
-    :head_start(stage, movement) => -early_seconds(junction, stage, movement)
+    :early_end_backward(stage, movement) => -early_seconds(junction, stage, movement)
   }
 }
 
@@ -107,7 +107,7 @@ pub spec fn is_asked_for(junction: Junction, link: Requirement) -> Bool {
         and is_last_green(junction, link.needs, entering, to)
       [:warning(leaving), ..] =>
         not ends_early(junction, from, leaving) and follows_warning(junction, link.needs, from, to)
-      [:head_start(stage, early), :warning(leaving), ..] => (stage == from
+      [:early_end_backward(stage, early), :warning(leaving), ..] => (stage == from
           and early == leaving
           and ends_early(junction, from, leaving))
         and follows_warning(junction, link.needs[1..], from, to)
@@ -159,7 +159,7 @@ fn check_link(junction: Junction, link: Requirement) -> Bool {
       not junction.stages[from].allows(entering) and check_green(junction, link.needs, entering, to)
     [:warning(leaving), ..] =>
       not early_ends.has(leaving) and check_wait(junction, link.needs, from, to)
-    [:head_start(stage, early), :warning(leaving), ..] => (stage == from
+    [:early_end_backward(stage, early), :warning(leaving), ..] => (stage == from
         and early == leaving
         and early_ends.has(leaving))
       and check_wait(junction, link.needs[1..], from, to)

@@ -47,17 +47,22 @@ fn is_real_if_early(from: Size, to: Size, seconds: Int, needs: [Need]) -> Bool {
 }
 
 test is_real_if_early {
-  2, 1, 25, [:min_green(0), :early_end(1, 0)]                                => true
-  0, 1, 6, [:stage_green(1), :early_end(1, 0)]                               => true
-  1, 2, 11, [:head_start(1, 0), :warning(0), :clearance(0), :stage_green(2)] => true
-  1, 1, 24, [:head_start(1, 0), :warning(0), :red(0), :min_green(0), :early_end(1, 0)] => true
+  2, 1, 25, [:min_green(0), :early_end(1, 0)]                                        => true
+  0, 1, 6, [:stage_green(1), :early_end(1, 0)]                                       => true
+  1, 2, 11, [:early_end_backward(1, 0), :warning(0), :clearance(0), :stage_green(2)] => true
+  1, 1, 24, [:early_end_backward(1, 0), :warning(0), :red(0), :min_green(0), :early_end(1, 0)] => true
 }
 
-test "a link can't leave out a head start, or count an early end that isn't its own" {
+test "a link can't forget to count an early end backward, or count one that isn't its own" {
   expect not is_real_if_early(1, 2, 16, [:warning(0), :clearance(0), :stage_green(2)])
-  expect not is_real_if_early(1, 1, 3, [:head_start(1, 0), :warning(1), :red(1), :min_green(1)])
+  expect not is_real_if_early(1, 1, 3, [
+    :early_end_backward(1, 0),
+    :warning(1),
+    :red(1),
+    :min_green(1),
+  ])
   expect not is_real_if_early(1, 2, 16, [
-    :head_start(0, 0),
+    :early_end_backward(0, 0),
     :warning(0),
     :clearance(0),
     :stage_green(2),

@@ -15,8 +15,8 @@ pub type Need =
   | clearance(clearance: Size)
   | min_green(movement: Size)
   | stage_green(stage: Size)
-  | early_end(stage: Size, movement: Size)   // from the end of a green to the end of its stage
-  | head_start(stage: Size, movement: Size)  // the same seconds backward, to where a warning begins
+  | early_end(stage: Size, movement: Size)           // from a green's end to its stage's end
+  | early_end_backward(stage: Size, movement: Size)  // from the stage's end back to the green's
 
 const min_red = 1
 
@@ -29,7 +29,7 @@ pub fn Need.seconds(self, junction: Junction) -> Int {
     :min_green(movement) => junction.movements[movement].min_green
     :stage_green(stage) => junction.stages[stage].min_green
     :early_end(stage, movement) => junction.stages[stage].early_seconds(movement)
-    :head_start(stage, movement) => -junction.stages[stage].early_seconds(movement)
+    :early_end_backward(stage, movement) => -junction.stages[stage].early_seconds(movement)
   }
 }
 
@@ -39,7 +39,7 @@ pub data Wait { after: Size, needs: List<Need> }
 pub fn Wait.seconds(self, junction: Junction) -> Int { @needs.sum(need => need.seconds(junction)) }
 
 fn Wait.is_worked_out(self, junction: Junction) -> Bool {
-  @needs is [:head_start(stage, movement), ..]
+  @needs is [:early_end_backward(stage, movement), ..]
     and junction.stages[stage].early_ends[movement].is_worked_out
 }
 
@@ -103,7 +103,10 @@ fn waits(junction: Junction, movement: Size, first: Size) -> List<Wait> {
 fn wait_for(junction: Junction, leaving: Size, red: Need, before: Size) -> Wait {
   after = latest_stage(junction, leaving, before)
   var needs: List<Need> = [:warning(leaving), red]
-  if junction.stages[after].early_ends.has(leaving) { needs.insert(0, :head_start(after, leaving)) }
+  if junction.stages[after].early_ends.has(leaving) {
+    needs.insert(0, :early_end_backward(after, leaving))
+  }
+
   Wait { after, needs }
 }
 

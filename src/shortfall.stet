@@ -39,7 +39,7 @@ fn describe(junction: Junction, need: Need) -> (Int, Text) {
     :min_green(at) => (movements[at].line, "minimum green of {movements[at].name}")
     :stage_green(at) =>
       (junction.stages[at].line, "minimum green of stage {junction.stages[at].name}")
-    :early_end(stage, at) | :head_start(stage, at) =>
+    :early_end(stage, at) | :early_end_backward(stage, at) =>
       (junction.stages[stage].early_ends[at].line, "early end of {movements[at].name}")
     :clearance(at) => {
       clearance = junction.clearances[at]

@@ -59,7 +59,7 @@ proof fn link_fits(junction: Junction, table: [Interval], spans: [Span], link: R
       last_green_fits(junction, table, spans, from, to, entering, link.needs, spans[from].end, 0)
     }
     [:warning(_), ..] => wait_fits(junction, table, spans, from, to, link.needs)
-    [:head_start(_, _), ..] => wait_fits(junction, table, spans, from, to, link.needs[1..])
+    [:early_end_backward(_, _), ..] => wait_fits(junction, table, spans, from, to, link.needs[1..])
     else => {}
   }
 }
