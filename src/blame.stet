@@ -6,9 +6,9 @@ import ./requirements { Need, Requirement }
 import ./safety { Span }
 import ./timetable { Interval, Light }
 
-// However it's made, no table with a cycle that's shorter than `least` keeps the rules.
-pub spec fn no_table_below(junction: Junction, least: Int) -> Bool {
-  every cycle in 1..min(least, max_number + 1) {
+// However it's made, no table with a cycle that's shorter than `least_cycle` keeps the rules.
+pub spec fn no_table_below(junction: Junction, least_cycle: Int) -> Bool {
+  every cycle in 1..min(least_cycle, max_number + 1) {
     every table: List<Interval> {
       not safety.keeps_rules(Junction { ..junction, cycle }, table)
     }
@@ -120,19 +120,19 @@ pub spec fn total_seconds(chain: [Requirement]) -> Int { chain.sum(link => link.
 pub spec fn laps(chain: [Requirement]) -> Int { chain.count(link => link.gap.to <= link.gap.from) }
 
 // Each link is asked for and begins where the one before ends, and the last leads to the first.
-// Together they overrun any cycle that's shorter than `least`.
-pub spec fn needs_at_least(junction: Junction, chain: [Requirement], least: Int) -> Bool {
+// Together they overrun any cycle that's shorter than `least_cycle`.
+pub spec fn needs_at_least(junction: Junction, chain: [Requirement], least_cycle: Int) -> Bool {
   chain.size > 0
     and (every link in chain { is_asked_for(junction, link) })
     and (every at in 1..chain.size { chain[at].gap.from == chain[at - 1].gap.to })
     and chain[0].gap.from == chain[chain.size - 1].gap.to
-    and total_seconds(chain) > laps(chain) * (least - 1)
+    and total_seconds(chain) > laps(chain) * (least_cycle - 1)
 }
 
-pub fn check_chain(junction: Junction, chain: [Requirement], least: Int) -> Bool {
-  claim if result { needs_at_least(junction, chain, least) }
-  claim if result { no_table_below(junction, least) } by {
-    chain_rules_out_shorter(junction, chain, least)
+pub fn check_chain(junction: Junction, chain: [Requirement], least_cycle: Int) -> Bool {
+  claim if result { needs_at_least(junction, chain, least_cycle) }
+  claim if result { no_table_below(junction, least_cycle) } by {
+    chain_rules_out_shorter(junction, chain, least_cycle)
   }
 
   last = chain.last() else return false
@@ -141,7 +141,7 @@ pub fn check_chain(junction: Junction, chain: [Requirement], least: Int) -> Bool
     if link.gap.from != previous.gap.to or not check_link(junction, link) { return false }
   }
 
-  chain.sum(link => link.gap.seconds) > chain.count(link => link.gap.wraps()) * (least - 1)
+  chain.sum(link => link.gap.seconds) > chain.count(link => link.gap.wraps()) * (least_cycle - 1)
 }
 
 fn check_link(junction: Junction, link: Requirement) -> Bool {

@@ -43,10 +43,10 @@ pub fn compile(junction: Junction) -> Timing {
     every table: List<Interval> { not safety.keeps_rules(junction, table) }
   }
 
-  claim if fails TooShort { shortest_cycle, chain } {
-    junction.cycle < shortest_cycle
-      and blame.needs_at_least(junction, chain, shortest_cycle)
-      and blame.no_table_below(junction, shortest_cycle)
+  claim if fails TooShort { least_cycle, chain } {
+    junction.cycle < least_cycle
+      and blame.needs_at_least(junction, chain, least_cycle)
+      and blame.no_table_below(junction, least_cycle)
   }
 
   chosen = plan.make(junction)

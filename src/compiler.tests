@@ -2,7 +2,7 @@
 // controller_model.tests, which calls none of the compiler's code.
 import ./controller_model { run_controller, run_laps, with_red_amber }
 import ./junction { Movement, Stage }
-import ./samples { shortest_cycle }
+import ./samples
 import ./timetable { Light }
 
 // Whether the remaining seconds can be given to the remaining stages in any way that works.
@@ -36,7 +36,7 @@ test "the table is what a controller would show" (seed: u32, spare: u8) {
     ).junction
     junction = samples.with_spare(drawn, spare % 30 * (variant % 2))
     timing = compile(junction)
-    expect timing.plan.needed.sum() == shortest_cycle(drawn)
+    expect timing.plan.needed.sum() == samples.least_cycle(drawn)
 
     expect run_controller(junction, timing.plan.lengths()) == by_second(timing.table)
   }
@@ -183,36 +183,33 @@ test "each stage with a weight ends as late as it can, and no green loses by it"
 
 test "no lengths work in a cycle that's called too short" (seed: u32) {
   junction = samples.draw_each_kind(seed, most_stages: 4, most_movements: 5, longest: 5).junction
-  shortest = shortest_cycle(junction)
-  expect any_lengths_work(junction, [], shortest)
-  expect not any_lengths_work(junction, [], shortest - 1)
+  least_cycle = samples.least_cycle(junction)
+  expect any_lengths_work(junction, [], least_cycle)
+  expect not any_lengths_work(junction, [], least_cycle - 1)
 }
 
-test "the requirements that are blamed add up to the shortest cycle" (seed: u32) {
+test "the requirements that are blamed add up to the least cycle" (seed: u32) {
   junction = samples.draw_each_kind(seed, most_stages: 7, most_movements: 8, longest: 15).junction
   _ = compile(junction) catch too_short {
     chain = too_short.chain
     for at, link in chain { expect link.gap.to == chain[(at + 1) % chain.size].gap.from }
     total = chain.sum(link => link.needs.sum(need => need.seconds(junction)))
     laps = chain.count(link => link.gap.to <= link.gap.from)
-    expect total.ceil_div(laps) == too_short.shortest_cycle
+    expect total.ceil_div(laps) == too_short.least_cycle
     return
   }
 }
 
 // These are too large for the model, so it's the compiler's own checks that judge them. The claims
 // say nothing about a run that one of those stops.
-test "a large junction gets a table in its shortest cycle, and none in less" (
-  seed: u32,
-  spare: u16,
-) {
+test "a large junction gets a table in its least cycle, and none in less" (seed: u32, spare: u16) {
   longest = each(3, 60, 10_000_000)
   drawn =
     samples.draw_each_kind(seed, most_stages: 16, most_movements: 16, longest: longest).junction
-  shortest = shortest_cycle(drawn)
-  expect compile(Junction { ..drawn, cycle: shortest }).plan.spare.all(share => share == 0)
-  expect compile(Junction { ..drawn, cycle: shortest + spare }).plan.spare.sum() == spare
-  if shortest > 1 {
-    expect compile(Junction { ..drawn, cycle: shortest - 1 }) fails TooShort { .. }
+  least_cycle = samples.least_cycle(drawn)
+  expect compile(Junction { ..drawn, cycle: least_cycle }).plan.spare.all(share => share == 0)
+  expect compile(Junction { ..drawn, cycle: least_cycle + spare }).plan.spare.sum() == spare
+  if least_cycle > 1 {
+    expect compile(Junction { ..drawn, cycle: least_cycle - 1 }) fails TooShort { .. }
   }
 }

@@ -152,7 +152,7 @@ fn Draft.add(edit self, statement: Str, line: Int) {
 fn Draft.add_cycle(edit self, words: [Str]) {
   [_, seconds] = words else fail bad("expected `cycle SECONDS`")
   if @cycle is not none { fail bad("the cycle is given twice") }
-  @cycle = read_number("the cycle", seconds, least: 1)
+  @cycle = read_number("the cycle", seconds, minimum: 1)
 }
 
 fn Draft.add_movement(edit self, kind: Kind, words: [Str], line: Int) {
@@ -167,9 +167,9 @@ fn Draft.add_movement(edit self, kind: Kind, words: [Str], line: Int) {
   settings = read_settings(words[2..], ["min-green", "warning", "red-amber"], usage)
   if kind != :vehicle and settings.has("red-amber") { fail bad("only a vehicle has red-amber") }
 
-  min_green = read_number("min-green", settings.get("min-green") else fail bad(usage), least: 1)
-  warning = read_number("warning", settings.get("warning") else fail bad(usage), least: 0)
-  red_amber = read_number("red-amber", settings.get("red-amber") else "0", least: 0)
+  min_green = read_number("min-green", settings.get("min-green") else fail bad(usage), minimum: 1)
+  warning = read_number("warning", settings.get("warning") else fail bad(usage), minimum: 0)
+  red_amber = read_number("red-amber", settings.get("red-amber") else "0", minimum: 0)
   @positions[name] = @movements.size
   @movements[name] = Movement { name, kind, min_green, warning, line, red_amber }
 }
@@ -180,7 +180,7 @@ fn Draft.add_clearance(edit self, words: [Str], line: Int) {
   if arrow is not "->" | "<->" { fail bad(usage) }
   if from_name == to_name { fail bad("{from_name} can't conflict with itself") }
 
-  seconds = read_number("a clearance", number, least: 0)
+  seconds = read_number("a clearance", number, minimum: 0)
   @add_direction(from_name, to_name, seconds, line)
   if arrow == "<->" { @add_direction(to_name, from_name, seconds, line) }
 }
@@ -206,8 +206,8 @@ fn Draft.add_stage(edit self, statement: Str, line: Int) {
   }
 
   settings = read_settings(words[2..], ["weight", "min-green"], usage)
-  weight = read_number("weight", settings.get("weight") else "1", least: 0)
-  min_green = read_number("min-green", settings.get("min-green") else "1", least: 1)
+  weight = read_number("weight", settings.get("weight") else "1", minimum: 0)
+  min_green = read_number("min-green", settings.get("min-green") else "1", minimum: 1)
 
   var movements = Set<Int>()
   for movement_name in unicode.words(body) {
@@ -231,7 +231,7 @@ fn Draft.add_early_end(edit self, words: [Str], line: Int) {
 
   // Without `by`, the seconds are filled in once the whole description has been read.
   given = words.get(5)
-  seconds = if given is some(number) { read_number("an early end", number, least: 1) } else { 0 }
+  seconds = if given is some(number) { read_number("an early end", number, minimum: 1) } else { 0 }
 
   if not stage.allows(movement) { fail bad("stage {stage_name} doesn't allow {name}") }
   if stage.early_ends.get(movement) is some(earlier) {
@@ -258,9 +258,9 @@ fn read_settings(words: [Str], keys: [Str], usage: Str) -> Map<Text, Text> {
   settings
 }
 
-fn read_number(what: Str, word: Str, least: Int) -> Seconds {
-  if word.parse_digits(10) is some(number) and least <= number <= max_number { return number }
-  fail bad("{what} has to be a whole number from {least} to {max_number}, not `{word}`")
+fn read_number(what: Str, word: Str, minimum: Int) -> Seconds {
+  if word.parse_digits(10) is some(number) and minimum <= number <= max_number { return number }
+  fail bad("{what} has to be a whole number from {minimum} to {max_number}, not `{word}`")
 }
 
 // Names are printed as they are, so they can't hold anything that would upset a terminal or a

@@ -8,7 +8,7 @@ import ./ring
 import ./shares
 import ./stage_ends
 
-// For each stage, its length in the shortest possible cycle, its share of what's left, and how far
+// For each stage, its length in the least cycle, its share of what's left, and how far
 // its end then moves into the change that follows it.
 pub data Plan { needed: List<Int>, spare: List<Int>, moves: List<Int> }
 
@@ -22,7 +22,7 @@ pub fn Plan.lengths(self) -> List<Int> {
 }
 
 // Each requirement in the chain begins where the one before ends, and the last leads to the first.
-pub data TooShort { shortest_cycle: Int, chain: List<Requirement> }
+pub data TooShort { least_cycle: Int, chain: List<Requirement> }
 
 // Each share is less than a second from its exact fraction of the total, so a weight of 0 gets
 // nothing.
@@ -39,22 +39,27 @@ pub fn make(junction: Junction) -> Plan {
   }
 
   claim if succeeds { blame.no_table_below(junction, result.needed.sum()) }
-  claim if fails TooShort { shortest_cycle, chain } {
-    junction.cycle < shortest_cycle
-      and blame.needs_at_least(junction, chain, shortest_cycle)
-      and blame.no_table_below(junction, shortest_cycle)
+  claim if fails TooShort { least_cycle, chain } {
+    junction.cycle < least_cycle
+      and blame.needs_at_least(junction, chain, least_cycle)
+      and blame.no_table_below(junction, least_cycle)
   }
 
   runs = requirements.runs(junction)
   required = requirements.of(junction, runs)
   gaps = required.map(requirement => requirement.gap)
-  shortest = ring.shortest_cycle(junction.stages.size, gaps)
-  chain = shortest.chain.map(at => required[at])
-  if not blame.check_chain(junction, chain, shortest.cycle) { panic("a shorter cycle may work") }
-  if shortest.cycle > junction.cycle { fail TooShort { shortest_cycle: shortest.cycle, chain } }
+  least_cycle = ring.least_cycle(junction.stages.size, gaps)
+  chain = least_cycle.chain.map(at => required[at])
+  if not blame.check_chain(junction, chain, least_cycle.seconds) {
+    panic("a shorter cycle may work")
+  }
 
-  needed = shares.needed_lengths(junction, gaps, shortest.cycle)
-  if needed.sum() != shortest.cycle { panic("the needed seconds aren't the shortest cycle") }
+  if least_cycle.seconds > junction.cycle {
+    fail TooShort { least_cycle: least_cycle.seconds, chain }
+  }
+
+  needed = shares.needed_lengths(junction, gaps, least_cycle.seconds)
+  if needed.sum() != least_cycle.seconds { panic("the needed seconds aren't the least cycle") }
 
   // A longer stage only widens the gaps that span it, so spare seconds can go anywhere.
   weights: List<Int> = junction.stages.map(stage => Int(stage.weight))

@@ -22,9 +22,9 @@ test "an odd second goes to the largest remainder, and then to the earlier stage
   expect make(two_roads(30, 1, 1)).spare == [2, 1]
 }
 
-test "the shortest cycle is accepted, and one second less is not" {
+test "the least cycle is accepted, and one second less is not" {
   expect make(two_roads(27, 1, 1)).spare == [0, 0]
-  expect make(two_roads(26, 1, 1)) fails TooShort { shortest_cycle: 27, .. }
+  expect make(two_roads(26, 1, 1)) fails TooShort { least_cycle: 27, .. }
 }
 
 test "the largest numbers don't overflow" {

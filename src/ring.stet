@@ -83,11 +83,11 @@ pub fn ends_of(lengths: [Int]) -> List<Int> {
   ends
 }
 
-// The shortest cycle, and a chain of gaps that doesn't fit in one that's a second shorter.
-pub data Shortest { cycle: Int, chain: List<Size> }
+// The least cycle, and a chain of gaps that doesn't fit in one that's a second shorter.
+pub data LeastCycle { seconds: Int, chain: List<Size> }
 
 // The gaps have to rule out a cycle of 0 seconds, as they do if each stage takes some time.
-pub fn shortest_cycle(stage_count: Size, gaps: [Gap]) -> Shortest {
+pub fn least_cycle(stage_count: Size, gaps: [Gap]) -> LeastCycle {
   var too_short = 0, enough = gaps.sum(gap => max(gap.seconds, 0))
   while enough - too_short > 1 {
     middle = too_short + (enough - too_short) / 2
@@ -95,5 +95,5 @@ pub fn shortest_cycle(stage_count: Size, gaps: [Gap]) -> Shortest {
   }
 
   :chain(chain) = place(stage_count, gaps, too_short) else panic("the stages take no time")
-  Shortest { cycle: enough, chain }
+  LeastCycle { seconds: enough, chain }
 }

@@ -128,13 +128,11 @@ fn Writer.early_ends(edit self, edit junction: Junction) {
 
 // Returns the junction with a cycle that has this many seconds to spare.
 pub fn with_spare(junction: Junction, spare: Int) -> Junction {
-  Junction { ..junction, cycle: shortest_cycle(junction) + spare }
+  Junction { ..junction, cycle: least_cycle(junction) + spare }
 }
 
-pub fn shortest_cycle(junction: Junction) -> Int {
-  _ = plan.make(Junction { ..junction, cycle: 1 }) catch too_short {
-    return too_short.shortest_cycle
-  }
+pub fn least_cycle(junction: Junction) -> Int {
+  _ = plan.make(Junction { ..junction, cycle: 1 }) catch too_short { return too_short.least_cycle }
 
   1
 }

@@ -69,7 +69,7 @@ pub fn exact_shares(junction: Junction) -> Model {
   required = requirements.of(junction, requirements.runs(junction))
   gaps = required.map(requirement => requirement.gap)
   var model = Model {
-    cycle: samples.shortest_cycle(junction),
+    cycle: samples.least_cycle(junction),
     gaps,
     chains: gaps.flat_map(gap => closed_chains(gaps, [gap])),
     parts: List.filled(junction.stages.size, Integer.from_int(0)),

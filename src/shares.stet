@@ -1,4 +1,4 @@
-// Divides the shortest cycle among the stages. From what each needs by itself, they all grow in
+// Divides the least cycle among the stages. From what each needs by itself, they all grow in
 // proportion to their weights, and each stops when more would lengthen the cycle. That's worked out
 // in exact fractions and rounded just once, since roundings along the way would add up.
 import big { Integer }

@@ -24,7 +24,7 @@ pub fn explain(junction: Junction, too_short: TooShort) -> Text {
     if laps == 1 { "in all, in one cycle" } else { "in all, in {laps} cycles" },
   ])
 
-  "a cycle of {junction.cycle} s is too short, and {too_short.shortest_cycle} s is the least that works\n\n"
+  "a cycle of {junction.cycle} s is too short, and {too_short.least_cycle} s is the least that works\n\n"
     + "The longest chain of requirements that have to follow one another is:\n"
     + unicode.format_table(rows, [:right, :right]).trim_end()
 }

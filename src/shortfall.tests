@@ -201,14 +201,15 @@ fn is_early_end(words: [Str]) -> Bool { words[2] == "early" and number(words[0])
 test "each row quotes its line of the description, and the rows add up" (seed: u32) {
   sample =
     samples.draw_each_kind(seed, most_stages: 9, most_movements: 12, longest: each(4, 15, 300))
-  shortest = samples.shortest_cycle(sample.junction)
-  if shortest == 1 { return }
+  least_cycle = samples.least_cycle(sample.junction)
+  if least_cycle == 1 { return }
 
-  cycle = each(1, shortest - 1)
+  cycle = each(1, least_cycle - 1)
   text = sample.text.replace("cycle 1", "cycle {cycle}")
   printed = explanation(text)
   lines = printed.lines()
-  expect lines[0] == "a cycle of {cycle} s is too short, and {shortest} s is the least that works"
+  expect lines[0]
+    == "a cycle of {cycle} s is too short, and {least_cycle} s is the least that works"
 
   ends_column = lines[3].find_bytes("Then ends") else panic("the table has a heading")
   var total = 0, ended = List<Int>()
@@ -246,5 +247,5 @@ test "each row quotes its line of the description, and the rows add up" (seed: u
 
   cycles = if laps == 1 { "one cycle" } else { "{laps} cycles" }
   expect lines[lines.size - 1].words().list().join(" ") == "{total} in all, in {cycles}"
-  expect total.ceil_div(laps) == shortest
+  expect total.ceil_div(laps) == least_cycle
 }

@@ -85,7 +85,7 @@ test "a cycle that's too short gets no list of pairs" with scenarios {
 test "a table in either form comes with just the pairs that may lack a clearance" (seed: u32)
     with scenarios {
   sample = samples.draw(seed, most_stages: 7, most_movements: 8, longest: 5)
-  text = sample.text.replace("cycle 1\n", "cycle {samples.shortest_cycle(sample.junction)}\n")
+  text = sample.text.replace("cycle 1\n", "cycle {samples.least_cycle(sample.junction)}\n")
   pairs = doubtful_lines(sample.junction)
   with_tool(() => {
     review = run_command("", input: text)

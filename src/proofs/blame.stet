@@ -2,11 +2,11 @@
 // needs fit between the ends of its two stages, and a closed chain of those takes whole cycles.
 part of blame
 
-pub proof fn chain_rules_out_shorter(junction: Junction, chain: [Requirement], least: Int) {
-  require needs_at_least(junction, chain, least)
-  claim no_table_below(junction, least)
+pub proof fn chain_rules_out_shorter(junction: Junction, chain: [Requirement], least_cycle: Int) {
+  require needs_at_least(junction, chain, least_cycle)
+  claim no_table_below(junction, least_cycle)
 
-  prove every cycle in 1..min(least, max_number + 1) {
+  prove every cycle in 1..min(least_cycle, max_number + 1) {
     every table: List<Interval> {
       not safety.keeps_rules(Junction { ..junction, cycle }, table)
     }
