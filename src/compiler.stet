@@ -30,7 +30,7 @@ pub fn compile(junction: Junction) -> Timing {
       and plan.is_fair(result.plan.spare, junction.stages.map(stage => Int(stage.weight)))
       and every stage, needed in result.plan.needed {
         safety.length_of(result.table, stage)
-          == needed + result.plan.spare[stage] + result.plan.gain(stage)
+          == needed + result.plan.spare[stage] + result.plan.moved(stage)
       }
   }
 

@@ -10,15 +10,16 @@ import ./stage_ends
 
 // For each stage, its length in the least cycle, its share of what's left, and how far
 // its end then moves into the change that follows it.
-pub data Plan { needed: List<Int>, spare: List<Int>, moves: List<Int> }
+pub data Plan { needed: List<Int>, spare: List<Int>, end_shifts: List<Int> }
 
-// The seconds that a stage gains by its own move, less those that it gives up to the stage before.
-pub fn Plan.gain(self, stage: Int) -> Int {
-  @moves[stage] - @moves[(stage - 1).floor_mod(@moves.size)]
+// The review's `Moved`: the seconds that a stage gains as its end shifts, less those that it gives
+// up to the stage before.
+pub fn Plan.moved(self, stage: Int) -> Int {
+  @end_shifts[stage] - @end_shifts[(stage - 1).floor_mod(@end_shifts.size)]
 }
 
 pub fn Plan.lengths(self) -> List<Int> {
-  List.filled_by(@needed.size, stage => @needed[stage] + @spare[stage] + @gain(stage))
+  List.filled_by(@needed.size, stage => @needed[stage] + @spare[stage] + @moved(stage))
 }
 
 // Each requirement in the chain begins where the one before ends, and the last leads to the first.
@@ -65,7 +66,7 @@ pub fn make(junction: Junction) -> Plan {
   weights: List<Int> = junction.stages.map(stage => Int(stage.weight))
   spare = divide(junction.cycle - needed.sum(), weights)
   ends = ring.ends_of(added(needed, spare))
-  Plan { needed, spare, moves: stage_ends.moves(junction, runs, ends) }
+  Plan { needed, spare, end_shifts: stage_ends.shifts(junction, runs, ends) }
 }
 
 // Divides seconds by the largest remainder method. A tie goes to the earlier stage.

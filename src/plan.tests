@@ -13,7 +13,7 @@ fn two_roads(cycle: Int, first_weight: Int, second_weight: Int) -> Junction {
 }
 
 test "spare seconds follow the weights" {
-  expect make(two_roads(67, 3, 1)) == Plan { needed: [15, 12], spare: [30, 10], moves: [0, 0] }
+  expect make(two_roads(67, 3, 1)) == Plan { needed: [15, 12], spare: [30, 10], end_shifts: [0, 0] }
   expect make(two_roads(67, 0, 1)).spare == [0, 40]
 }
 

@@ -71,9 +71,9 @@ fn stage_table(junction: Junction, timing: Timing) -> Text {
     rows.push([stage.name, "{stage.weight}", "{needed}", "{spare}", "{lengths[index]}"])
   }
 
-  if timing.plan.moves.any(move => move > 0) {
+  if timing.plan.end_shifts.any(shift => shift > 0) {
     for index, edit row in rows {
-      row.insert(row.size - 1, if index == 0 { "Moved" } else { "{timing.plan.gain(index - 1)}" })
+      row.insert(row.size - 1, if index == 0 { "Moved" } else { "{timing.plan.moved(index - 1)}" })
     }
   }
 

@@ -64,7 +64,7 @@ test "the review's totals, stages and intervals are the timing's" (seed: u32, sp
   expect printed[0]
     == ["Cycle of {junction.cycle} s: {junction.cycle - spare} s needed, {spare} s spare"]
 
-  has_moved = timing.plan.moves.any(move => move != 0)
+  has_moved = timing.plan.end_shifts.any(shift => shift != 0)
   expect single_spaced(printed[1][1])
     == "Stage Weight Needed Spare {if has_moved { "Moved " } else { "" }}Length"
   expect printed[1][2..].map(single_spaced) == List.filled_by(junction.stages.size, index => {

@@ -48,16 +48,16 @@ fn Wait.is_worked_out(self, junction: Junction) -> Bool {
 pub data Run { movement: Size, first: Size, last: Size, waits: List<Wait> }
 
 // When one of the run's waits is over, if the stages end at these times.
-pub fn Run.end_of(self, wait: Wait, junction: Junction, ends: [Int]) -> Int {
+pub fn Run.end_of_wait(self, wait: Wait, junction: Junction, ends: [Int]) -> Int {
   ends[wait.after] + wait.seconds(junction) - if wait.after < @first { 0 } else { junction.cycle }
 }
 
 // A green begins as soon as all its waits are over.
 pub fn Run.start(self, junction: Junction, ends: [Int]) -> Int {
-  claim every wait in @waits { @end_of(wait, junction, ends) <= result }
-  claim any wait in @waits { @end_of(wait, junction, ends) == result }
+  claim every wait in @waits { @end_of_wait(wait, junction, ends) <= result }
+  claim any wait in @waits { @end_of_wait(wait, junction, ends) == result }
 
-  @waits.map(wait => @end_of(wait, junction, ends)).max()
+  @waits.map(wait => @end_of_wait(wait, junction, ends)).max()
     else panic("a green waits for the end of the stage before it")
 }
 

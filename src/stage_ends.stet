@@ -4,25 +4,25 @@ import ./junction { Junction }
 import ./requirements { Run }
 
 // Returns how much later than `ends` each stage is to end.
-pub fn moves(junction: Junction, runs: [Run], ends: [Int]) -> List<Int> {
+pub fn shifts(junction: Junction, runs: [Run], ends: [Int]) -> List<Int> {
   // No green ends sooner, and none has to begin later.
-  claim result.size == ends.size and every move in result { move >= 0 }
+  claim result.size == ends.size and every shift in result { shift >= 0 }
   claim every run in runs {
     every wait in run.waits {
-      run.end_of(wait, junction, ends) + result[wait.after] <= run.start(junction, ends)
+      run.end_of_wait(wait, junction, ends) + result[wait.after] <= run.start(junction, ends)
     }
   }
 
   // Another second would delay a green, unless the weight is 0 or none begins in the next stage.
-  claim every stage, move in result {
+  claim every stage, shift in result {
     has_change = runs.any(run => run.first == junction.stage_after(stage))
     if junction.stages[stage].weight == 0 or not has_change {
-      move == 0
+      shift == 0
     } else {
       any run in runs {
         any wait in run.waits {
           wait.after == stage
-            and run.end_of(wait, junction, ends) + move == run.start(junction, ends)
+            and run.end_of_wait(wait, junction, ends) + shift == run.start(junction, ends)
         }
       }
     }
@@ -35,7 +35,8 @@ pub fn moves(junction: Junction, runs: [Run], ends: [Int]) -> List<Int> {
       every wait in done.waits {
         wait.after < ends.size
           and leeways.has(wait.after)
-          and done.end_of(wait, junction, ends) + leeways[wait.after] <= done.start(junction, ends)
+          and done.end_of_wait(wait, junction, ends) + leeways[wait.after]
+            <= done.start(junction, ends)
       }
     }
 
@@ -43,14 +44,14 @@ pub fn moves(junction: Junction, runs: [Run], ends: [Int]) -> List<Int> {
       leeway >= 0 and any limit in runs {
         any wait in limit.waits {
           wait.after == stage
-            and limit.end_of(wait, junction, ends) + leeway == limit.start(junction, ends)
+            and limit.end_of_wait(wait, junction, ends) + leeway == limit.start(junction, ends)
         }
       }
     }
 
     start = run.start(junction, ends)
     for wait in run.waits {
-      leeway = start - run.end_of(wait, junction, ends)
+      leeway = start - run.end_of_wait(wait, junction, ends)
       leeways[wait.after] = min(leeways.get(wait.after) else leeway, leeway)
     }
   }
