@@ -23,8 +23,8 @@ pub fn compile(junction: Junction) -> Timing {
   claim if succeeds { safety.shared_stay_green(junction, result.table) }
   claim if succeeds { safety.stages_run_in_order(junction, result.table) }
 
-  // Each stage of the table has its needed seconds, its fair share of the spare ones, and what it
-  // gained or gave up as the ends moved.
+  // Each stage of the table has its needed seconds, the spare ones that its weight asks for, and
+  // what it gained or gave up as the ends moved.
   claim if succeeds {
     result.plan.needed.size == junction.stages.size
       and plan.is_fair(result.plan.spare, junction.stages.map(stage => Int(stage.weight)))

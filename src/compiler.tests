@@ -207,7 +207,7 @@ test "a large junction gets a table in its least cycle, and none in less" (seed:
   drawn =
     samples.draw_each_kind(seed, most_stages: 16, most_movements: 16, longest: longest).junction
   least_cycle = samples.least_cycle(drawn)
-  expect compile(Junction { ..drawn, cycle: least_cycle }).plan.spare.all(share => share == 0)
+  expect compile(Junction { ..drawn, cycle: least_cycle }).plan.spare.all(seconds => seconds == 0)
   expect compile(Junction { ..drawn, cycle: least_cycle + spare }).plan.spare.sum() == spare
   if least_cycle > 1 {
     expect compile(Junction { ..drawn, cycle: least_cycle - 1 }) fails TooShort { .. }

@@ -8,8 +8,8 @@ import ./ring
 import ./shares
 import ./stage_ends
 
-// For each stage, its length in the least cycle, its share of what's left, and how far
-// its end then moves into the change that follows it.
+// For each stage, its length in the least cycle, its spare seconds, and how far its end then
+// shifts into the change that follows it.
 pub data Plan { needed: List<Int>, spare: List<Int>, end_shifts: List<Int> }
 
 // The review's `Moved`: the seconds that a stage gains as its end shifts, less those that it gives
@@ -25,11 +25,11 @@ pub fn Plan.lengths(self) -> List<Int> {
 // Each requirement in the chain begins where the one before ends, and the last leads to the first.
 pub data TooShort { least_cycle: Int, chain: List<Requirement> }
 
-// Each share is less than a second from its exact fraction of the total, so a weight of 0 gets
-// nothing.
-pub spec fn is_fair(shares: [Int], weights: [Int]) -> Bool {
-  shares.size == weights.size and every at in 0..weights.size {
-    (shares[at] * weights.sum() - shares.sum() * weights[at]).abs() < weights.sum()
+// Each stage's spare seconds are less than a second from its weight's fraction of them all, so a
+// weight of 0 gets nothing.
+pub spec fn is_fair(spare: [Int], weights: [Int]) -> Bool {
+  spare.size == weights.size and every at in 0..weights.size {
+    (spare[at] * weights.sum() - spare.sum() * weights[at]).abs() < weights.sum()
   }
 }
 

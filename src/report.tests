@@ -70,11 +70,11 @@ test "the review's totals, stages and intervals are the timing's" (seed: u32, sp
   expect printed[1][2..].map(single_spaced) == List.filled_by(junction.stages.size, index => {
     stage = junction.stages[index]
     needed = timing.plan.needed[index]
-    share = timing.plan.spare[index]
+    given = timing.plan.spare[index]
     length = timing.table.sum(row => if row.stage == index { row.end - row.start } else { 0 })
-    moved = if has_moved { "{length - needed - share} " } else { "" }
-    expect has_moved or length == needed + share
-    "{stage.name} {stage.weight} {needed} {share} {moved}{length}"
+    moved = if has_moved { "{length - needed - given} " } else { "" }
+    expect has_moved or length == needed + given
+    "{stage.name} {stage.weight} {needed} {given} {moved}{length}"
   })
 
   names = junction.movements.map(movement => movement.name).join(" ")

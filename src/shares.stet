@@ -1,6 +1,7 @@
 // Divides the least cycle among the stages. From what each needs by itself, they all grow in
-// proportion to their weights, and each stops when more would lengthen the cycle. That's worked out
-// in exact fractions and rounded just once, since roundings along the way would add up.
+// proportion to their weights, and each stops when more would lengthen the cycle. Where it stops is
+// its share. Shares are exact fractions, and are rounded just once to give the needed seconds,
+// since roundings along the way would add up. The spare seconds are divided in plan.stet.
 import big { Integer }
 import ./junction { Junction }
 import ./ring { Gap }
