@@ -37,7 +37,10 @@ pub fn compile(junction: Junction) -> Timing {
   // No second that could be spare is kept from the weights by calling it needed.
   claim if succeeds { blame.no_table_below(junction, result.plan.needed.sum()) }
 
-  // A junction is refused only if no table could keep the rules that the others are held to.
+  // A junction is refused only if no table could keep the rules that the others are held to. The
+  // first claim here shows that `keeps_rules` asks for nothing that a real table lacks. Its five
+  // rules are also claimed one by one above, so that taking one out of it can't weaken what a table
+  // promises.
   claim if succeeds { safety.keeps_rules(junction, result.table) }
   claim if fails {
     every table: List<Interval> { not safety.keeps_rules(junction, table) }

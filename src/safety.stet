@@ -240,7 +240,9 @@ pub spec fn green_is_near(
   }
 }
 
-// All that makes a table safe and true to its stages, whatever the weights.
+// The rules that can make a cycle too short. A refusal claims that no table could keep them, so the
+// fewer there are, the more it says. That's why this leaves out the other rules that `compile`
+// claims for a table, such as that there's no stray warning or red-amber.
 pub spec fn keeps_rules(junction: Junction, table: [Interval]) -> Bool {
   fills_cycle(junction, table)
     and clearances_hold(junction, table)
