@@ -3,6 +3,7 @@ import io
 import unicode
 import ./compiler { Timing }
 import ./junction { Junction, Kind, Movement }
+import ./plan { Plan }
 import ./timetable { Interval, Light }
 
 const seconds_per_row = 60
@@ -15,7 +16,7 @@ pub const what_to_check =
 pub fn review(junction: Junction, timing: Timing, add: fn([u8]) fails io.Error) {
   needed = timing.plan.needed.sum()
   add("Cycle of {junction.cycle} s: {needed} s needed, {timing.plan.spare.sum()} s spare\n")
-  add("\n{stage_table(junction, timing)}")
+  add("\n{stage_table(junction, timing.plan)}")
   if junction.stages.any(stage => not stage.early_ends.is_empty()) {
     add("\n{early_end_table(junction)}")
   }
@@ -62,23 +63,34 @@ pub fn csv(junction: Junction, table: [Interval], add: fn([u8]) fails io.Error) 
   }
 }
 
-fn stage_table(junction: Junction, timing: Timing) -> Text {
-  var rows: List<List<Text>> = [["Stage", "Weight", "Needed", "Spare", "Length"]]
-  lengths = timing.plan.lengths()
+table StageColumn | heading: Str {
+  stage           | "Stage"
+  weight          | "Weight"
+  needed          | "Needed"
+  spare           | "Spare"
+  moved           | "Moved"
+  length          | "Length"
+}
+
+fn stage_table(junction: Junction, plan: Plan) -> Text {
+  has_moved = plan.end_shifts.any(shift => shift > 0)
+  columns = StageColumn.all.filter(column => column != :moved or has_moved)
+  lengths = plan.lengths()
+
+  var rows: List<List<Text>> = [columns.map(column => "{column.heading}")]
   for index, stage in junction.stages {
-    needed = timing.plan.needed[index]
-    spare = timing.plan.spare[index]
-    rows.push([stage.name, "{stage.weight}", "{needed}", "{spare}", "{lengths[index]}"])
+    rows.push(columns.map(column => match column {
+      :stage => stage.name
+      :weight => "{stage.weight}"
+      :needed => "{plan.needed[index]}"
+      :spare => "{plan.spare[index]}"
+      :moved => "{plan.moved(index)}"
+      :length => "{lengths[index]}"
+    }))
   }
 
-  if timing.plan.end_shifts.any(shift => shift > 0) {
-    for index, edit row in rows {
-      row.insert(row.size - 1, if index == 0 { "Moved" } else { "{timing.plan.moved(index - 1)}" })
-    }
-  }
-
-  "Stages, each with the change that leads into it\n"
-    + unicode.format_table(rows, [:left, :right, :right, :right, :right, :right])
+  alignments = columns.map(column => if column == :stage { unicode.Align.left } else { :right })
+  "Stages, each with the change that leads into it\n" + unicode.format_table(rows, alignments)
 }
 
 fn early_end_table(junction: Junction) -> Text {
