@@ -112,7 +112,7 @@ fn print(fill: fn(fn([u8]) fails io.Error) fails io.Error) -> u8 {
 fn point_out_pairs(source: Str, junction: Junction) {
   pairs = report.assumed_compatible(junction)
   if pairs.is_empty() { return }
-  io.print_error("stages: {source}: check {report.what_to_check}\n{pairs}")
+  io.print_error("stages: {source}: {report.pairs_heading.lower_ascii()}\n{pairs}")
 }
 
 // Prints the message on standard error, with any control characters escaped, and returns the code.

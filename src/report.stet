@@ -9,9 +9,9 @@ import ./timetable { Interval, Light }
 const seconds_per_row = 60
 const seconds_per_tick = 10
 
-// The heading of the pairs from `assumed_compatible`, after its first word.
-pub const what_to_check =
-  "that these don't conflict, since they share no stage and have no clearance"
+// The heading of the pairs from `assumed_compatible`.
+pub const pairs_heading =
+  "Check that these don't conflict, since they share no stage and have no clearance"
 
 pub fn review(junction: Junction, timing: Timing, add: fn([u8]) fails io.Error) {
   needed = timing.plan.needed.sum()
@@ -23,7 +23,7 @@ pub fn review(junction: Junction, timing: Timing, add: fn([u8]) fails io.Error) 
 
   add("\n{interval_table(junction, timing.table)}")
   pairs = assumed_compatible(junction)
-  if not pairs.is_empty() { add("\nCheck {what_to_check}\n{pairs}\n") }
+  if not pairs.is_empty() { add("\n{pairs_heading}\n{pairs}\n") }
   has_red_amber = junction.movements.any(movement => movement.red_amber > 0)
   red_amber = if has_red_amber { ", + is red-amber" } else { "" }
   add("\nSecond by second: G is green, a is amber, f is flashing{red_amber} and . is red")
