@@ -65,10 +65,7 @@ fn main() -> u8 {
   }
 
   file = options.file?.file()
-
-  // This is escaped, so that a file's name can't add a line to a message, color it or hide it.
-  source = "{system.unquoted_line(file?.text() else "standard input")}"
-
+  source = file?.text() else "standard input"
   bytes = io.reader_or_stdin(file?.path()).read_all() catch e {
     return complain(bad_input_code, "{e}")
   }
@@ -85,8 +82,8 @@ fn main() -> u8 {
   }
 
   timing = compiler.compile(junction) catch too_short {
-    io.print_error("stages: {source}: {shortfall.explain(junction, too_short)}")
-    return too_short_code
+    explained = shortfall.explain(junction, too_short)
+    return complain(too_short_code, "{source}: {explained.headline}", explained.details)
   }
 
   if options.csv { point_out_pairs(source, junction) }
@@ -112,10 +109,19 @@ fn print(fill: fn(fn([u8]) fails io.Error) fails io.Error) -> u8 {
 fn point_out_pairs(source: Str, junction: Junction) {
   pairs = report.assumed_compatible(junction)
   if pairs.is_empty() { return }
-  io.print_error("stages: {source}: {report.pairs_heading.lower_ascii()}\n{pairs}")
+  print_message("{source}: {report.pairs_heading.lower_ascii()}", pairs)
 }
 
-// Prints the message on standard error, with any control characters escaped, and returns the code.
-fn complain(exit_code: u8, message: Str) -> u8 {
-  io.report(exit_code, "stages: {system.unquoted_line(message)}")
+// Prints why the program is stopping, and returns the exit code.
+fn complain(exit_code: u8, headline: Str, details: Str = "") -> u8 {
+  print_message(headline, details)
+  exit_code
+}
+
+// Prints a message on standard error. The headline may hold a file's name or any of its text, so
+// it's escaped, and can't add a line, color the message or hide it. The lines of `details` aren't,
+// so they may only quote names that the reader has checked.
+fn print_message(headline: Str, details: Str) {
+  line = "stages: {system.unquoted_line(headline)}"
+  io.print_error(if details.is_empty() { line } else { "{line}\n{details}" })
 }

@@ -4,7 +4,10 @@ import ./junction { Junction }
 import ./plan { TooShort }
 import ./requirements { Need }
 
-pub fn explain(junction: Junction, too_short: TooShort) -> Text {
+// One line that gives the least cycle, and the lines that follow it.
+pub data Explanation { headline: Text, details: Text }
+
+pub fn explain(junction: Junction, too_short: TooShort) -> Explanation {
   var rows: List<List<Text>> = [["Seconds", "Line", "Requirement", "Then ends"]]
   for requirement in too_short.chain {
     needs = requirement.needs.filter(need => need.seconds(junction) != 0)
@@ -24,9 +27,12 @@ pub fn explain(junction: Junction, too_short: TooShort) -> Text {
     if laps == 1 { "in all, in one cycle" } else { "in all, in {laps} cycles" },
   ])
 
-  "a cycle of {junction.cycle} s is too short, and {too_short.least_cycle} s is the least that works\n\n"
-    + "The longest chain of requirements that have to follow one another is:\n"
-    + unicode.format_table(rows, [:right, :right]).trim_end()
+  Explanation {
+    headline: "a cycle of {junction.cycle} s is too short, "
+      + "and {too_short.least_cycle} s is the least that works",
+    details: "\nThe longest chain of requirements that have to follow one another is:\n"
+      + unicode.format_table(rows, [:right, :right]).trim_end(),
+  }
 }
 
 // Returns the line of the description that asks for a need, and what to call it.

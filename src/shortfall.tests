@@ -4,7 +4,11 @@ import ./samples
 
 fn explanation(text: Str) -> Text {
   junction = description.read(text)
-  _ = plan.make(junction) catch too_short { return explain(junction, too_short) }
+  _ = plan.make(junction) catch too_short {
+    explained = explain(junction, too_short)
+    return "{explained.headline}\n{explained.details}"
+  }
+
   "it fits"
 }
 
