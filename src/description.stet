@@ -6,6 +6,8 @@ import ./junction { Clearance, EarlyEnd, Junction, Kind, Movement, Seconds, Stag
 // `line` is none if the mistake is in the description as a whole.
 pub data Mistake { line: Int?, message: Text }
 
+// Gives the first mistake that's found, so the order of these steps is the order of refusals in
+// NOTES.md.
 pub fn read(text: Str) -> Junction {
   claim if succeeds { early_ends.are_worked_out(result) }
 
@@ -28,8 +30,14 @@ pub fn read(text: Str) -> Junction {
     stages: draft.stages.values(),
   }
 
-  check_conflicts_and_stages(described)
-  check_early_ends(described)
+  found = [one_way_clearance(described), conflict_in_stage(described), unused_movement(described)]
+  refuse_earliest(found.filter_map(mistake => mistake))
+  if described.stages.all(stage => stage.weight == 0) {
+    fail Mistake { line: none, message: "every weight is 0, so no stage can take spare seconds" }
+  }
+
+  refuse_earliest(early_end_mistakes(described))
+
   early_ends.work_out(edit described)
   described
 }
@@ -44,14 +52,6 @@ fn check_line_breaks(line: Str, number: Int) {
       line: number,
       message: "there's an unusual line break ({code}) in this line: end each line with LF or CR LF",
     }
-  }
-}
-
-fn check_conflicts_and_stages(described: Junction) {
-  found = [one_way_clearance(described), conflict_in_stage(described), unused_movement(described)]
-  refuse_earliest(found.filter_map(mistake => mistake))
-  if described.stages.all(stage => stage.weight == 0) {
-    fail Mistake { line: none, message: "every weight is 0, so no stage can take spare seconds" }
   }
 }
 
@@ -97,7 +97,7 @@ fn unused_movement(described: Junction) -> Mistake? {
 }
 
 // These mistakes wait for the whole description, since the next stage may be below an `early` line.
-fn check_early_ends(described: Junction) {
+fn early_end_mistakes(described: Junction) -> List<Mistake> {
   var mistakes = List<Mistake>()
   for index, stage in described.stages {
     next = described.stages[described.stage_after(index)]
@@ -118,14 +118,13 @@ fn check_early_ends(described: Junction) {
     }
   }
 
-  refuse_earliest(mistakes)
+  mistakes
 }
 
-// What the lines so far have said.
+// What the lines so far have said. Each map is in the order written, as the Junction's lists are.
 type Draft {
   cycle: Seconds? = none,
   movements: Map<Text, Movement> = Map(),
-  positions: Map<Text, Size> = Map(),
   clearances: Map<(Size, Size), Clearance> = Map(),
   stages: Map<Text, Stage> = Map(),
 }
@@ -170,7 +169,6 @@ fn Draft.add_movement(edit self, kind: Kind, words: [Str], line: Int) {
   min_green = read_number("min-green", settings.get("min-green") else fail bad(usage), minimum: 1)
   warning = read_number("warning", settings.get("warning") else fail bad(usage), minimum: 0)
   red_amber = read_number("red-amber", settings.get("red-amber") else "0", minimum: 0)
-  @positions[name] = @movements.size
   @movements[name] = Movement { name, kind, min_green, warning, line, red_amber }
 }
 
@@ -242,7 +240,7 @@ fn Draft.add_early_end(edit self, words: [Str], line: Int) {
 }
 
 fn Draft.position(self, name: Str) -> Size {
-  @positions.get(name) else fail bad("no movement named `{name}` is declared above this line")
+  @movements.position(name) else fail bad("no movement named `{name}` is declared above this line")
 }
 
 // Reads pairs of words such as `warning 3`, which may come in any order.
