@@ -2,7 +2,8 @@
 part proofs/blame
 
 import ./junction { Junction, max_number }
-import ./requirements { Need, Requirement }
+import ./needs { Need }
+import ./requirements { Requirement }
 import ./safety { Span }
 import ./timetable { Interval, Light }
 

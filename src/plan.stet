@@ -5,6 +5,7 @@ import ./blame
 import ./junction { Junction }
 import ./requirements { Requirement }
 import ./ring
+import ./runs
 import ./shares
 import ./stage_ends
 
@@ -46,8 +47,8 @@ pub fn make(junction: Junction) -> Plan {
       and blame.no_table_below(junction, least_cycle)
   }
 
-  runs = requirements.runs(junction)
-  required = requirements.of(junction, runs)
+  all_runs = runs.find(junction)
+  required = requirements.of(junction, all_runs)
   gaps = required.map(requirement => requirement.gap)
   least_cycle = ring.least_cycle(junction.stages.size, gaps)
   chain = least_cycle.chain.map(at => required[at])
@@ -66,7 +67,7 @@ pub fn make(junction: Junction) -> Plan {
   weights: List<Int> = junction.stages.map(stage => Int(stage.weight))
   spare = divide(junction.cycle - needed.sum(), weights)
   ends = ring.ends_of(added(needed, spare))
-  Plan { needed, spare, end_shifts: stage_ends.shifts(junction, runs, ends) }
+  Plan { needed, spare, end_shifts: stage_ends.shifts(junction, all_runs, ends) }
 }
 
 // Divides seconds by the largest remainder method. A tie goes to the earlier stage.

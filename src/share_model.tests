@@ -5,6 +5,7 @@ import big { Integer }
 import ./junction { Junction }
 import ./requirements
 import ./ring { Gap }
+import ./runs
 import ./samples
 
 // Each stage's share is its parts over `per_second`.
@@ -66,7 +67,7 @@ fn Model.grow(edit self, weights: [Int]) -> Bool {
 }
 
 pub fn exact_shares(junction: Junction) -> Model {
-  required = requirements.of(junction, requirements.runs(junction))
+  required = requirements.of(junction, runs.find(junction))
   gaps = required.map(requirement => requirement.gap)
   var model = Model {
     cycle: samples.least_cycle(junction),

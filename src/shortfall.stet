@@ -1,8 +1,8 @@
 // Explains which requirements make a cycle too short.
 import unicode
 import ./junction { Junction }
+import ./needs { Need }
 import ./plan { TooShort }
-import ./requirements { Need }
 
 // One line that gives the least cycle, and the lines that follow it.
 pub data Explanation { headline: Text, details: Text }

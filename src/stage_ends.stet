@@ -1,7 +1,7 @@
 // Moves each stage's end into the change that follows it. A change may be waiting for a movement of
 // an earlier stage to clear, and then the stage's own greens can go on at no cost.
 import ./junction { Junction }
-import ./requirements { Run }
+import ./runs { Run }
 
 // Returns how much later than `ends` each stage is to end.
 pub fn shifts(junction: Junction, runs: [Run], ends: [Int]) -> List<Int> {

@@ -1,7 +1,7 @@
 // Lays out the lights for one cycle, given the length of each stage.
 import ./junction { Junction }
-import ./requirements { Run }
 import ./ring
+import ./runs { Run }
 
 pub type Light = green | warning | red | red_amber
 
@@ -64,7 +64,7 @@ fn Layout.new(junction: Junction, lengths: [Int]) -> Layout {
 
   greens = List.filled(junction.movements.size, List<Green>())
   var layout = Layout { cycle: junction.cycle, stages, greens }
-  for run in requirements.runs(junction) { layout.add(junction, run, run.start(junction, ends)) }
+  for run in runs.find(junction) { layout.add(junction, run, run.start(junction, ends)) }
   layout
 }
 
