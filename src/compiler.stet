@@ -2,6 +2,7 @@
 import ./blame
 import ./junction { Junction }
 import ./plan { Plan, TooShort }
+import ./runs
 import ./safety
 import ./timetable { Interval }
 
@@ -52,9 +53,10 @@ pub fn compile(junction: Junction) -> Timing {
       and blame.no_table_below(junction, least_cycle)
   }
 
-  chosen = plan.make(junction)
+  all_runs = runs.find(junction)
+  chosen = plan.make(junction, all_runs)
   lengths = chosen.lengths()
-  table = timetable.lay_out(junction, lengths)
+  table = timetable.lay_out(junction, all_runs, lengths)
   if not safety.check_cycle(junction, table) { panic("the intervals don't fill the cycle") }
   if not safety.check_clearances(junction, table) { panic("the table breaks a clearance") }
   if not safety.check_greens(junction, table) { panic("the table breaks a green or a warning") }

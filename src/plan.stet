@@ -5,7 +5,7 @@ import ./blame
 import ./junction { Junction }
 import ./requirements { Requirement }
 import ./ring
-import ./runs
+import ./runs { Run }
 import ./shares
 import ./stage_ends
 
@@ -34,7 +34,7 @@ pub spec fn is_fair(spare: [Int], weights: [Int]) -> Bool {
   }
 }
 
-pub fn make(junction: Junction) -> Plan {
+pub fn make(junction: Junction, runs: [Run]) -> Plan {
   claim if succeeds { result.needed.sum() + result.spare.sum() == junction.cycle }
   claim if succeeds {
     is_fair(result.spare, junction.stages.map(stage => Int(stage.weight)))
@@ -47,8 +47,7 @@ pub fn make(junction: Junction) -> Plan {
       and blame.no_table_below(junction, least_cycle)
   }
 
-  all_runs = runs.find(junction)
-  required = requirements.of(junction, all_runs)
+  required = requirements.of(junction, runs)
   gaps = required.map(requirement => requirement.gap)
   least_cycle = ring.least_cycle(junction.stages.size, gaps)
   chain = least_cycle.chain.map(at => required[at])
@@ -67,7 +66,7 @@ pub fn make(junction: Junction) -> Plan {
   weights: List<Int> = junction.stages.map(stage => Int(stage.weight))
   spare = divide(junction.cycle - needed.sum(), weights)
   ends = ring.ends_of(added(needed, spare))
-  Plan { needed, spare, end_shifts: stage_ends.shifts(junction, all_runs, ends) }
+  Plan { needed, spare, end_shifts: stage_ends.shifts(junction, runs, ends) }
 }
 
 // Divides seconds by the largest remainder method. A tie goes to the earlier stage.

@@ -1,4 +1,5 @@
 import ./description
+import ./samples { plan_of }
 
 fn two_roads(cycle: Int, first_weight: Int, second_weight: Int) -> Junction {
   description.read("""
@@ -13,20 +14,22 @@ fn two_roads(cycle: Int, first_weight: Int, second_weight: Int) -> Junction {
 }
 
 test "spare seconds follow the weights" {
-  expect make(two_roads(67, 3, 1)) == Plan { needed: [15, 12], spare: [30, 10], end_shifts: [0, 0] }
-  expect make(two_roads(67, 0, 1)).spare == [0, 40]
+  expect plan_of(two_roads(67, 3, 1))
+    == Plan { needed: [15, 12], spare: [30, 10], end_shifts: [0, 0] }
+  expect plan_of(two_roads(67, 0, 1)).spare == [0, 40]
 }
 
 test "an odd second goes to the largest remainder, and then to the earlier stage" {
-  expect make(two_roads(28, 1, 2)).spare == [0, 1]
-  expect make(two_roads(30, 1, 1)).spare == [2, 1]
+  expect plan_of(two_roads(28, 1, 2)).spare == [0, 1]
+  expect plan_of(two_roads(30, 1, 1)).spare == [2, 1]
 }
 
 test "the least cycle is accepted, and one second less is not" {
-  expect make(two_roads(27, 1, 1)).spare == [0, 0]
-  expect make(two_roads(26, 1, 1)) fails TooShort { least_cycle: 27, .. }
+  expect plan_of(two_roads(27, 1, 1)).spare == [0, 0]
+  expect plan_of(two_roads(26, 1, 1)) fails TooShort { least_cycle: 27, .. }
 }
 
 test "the largest numbers don't overflow" {
-  expect make(two_roads(999_999_999, 999_999_999, 999_999_999)).spare == [499_999_986, 499_999_986]
+  expect plan_of(two_roads(999_999_999, 999_999_999, 999_999_999)).spare
+    == [499_999_986, 499_999_986]
 }

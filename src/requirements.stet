@@ -9,9 +9,9 @@ import ./runs { Run, Wait }
 pub data Requirement { gap: Gap, needs: List<Need> }
 
 // Returns the longest requirement between each pair of stages that has any, in order of `gap.to`.
-pub fn of(junction: Junction, all_runs: [Run]) -> List<Requirement> {
+pub fn of(junction: Junction, runs: [Run]) -> List<Requirement> {
   var longest = Map<(Size, Size), Requirement>()
-  for run in all_runs {
+  for run in runs {
     own_green = movement_minimum(junction, run)
     stage_green = stage_minimum(junction, run.first)
     for wait in run.waits {

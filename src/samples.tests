@@ -2,7 +2,8 @@
 import random
 import ./early_ends
 import ./junction { Clearance, EarlyEnd, Junction, Kind, Movement, Stage }
-import ./plan
+import ./plan { Plan }
+import ./runs
 
 // A description, and the junction that it's meant to describe. The two are written side by side,
 // without the reader's help.
@@ -132,7 +133,9 @@ pub fn with_spare(junction: Junction, spare: Int) -> Junction {
 }
 
 pub fn least_cycle(junction: Junction) -> Int {
-  _ = plan.make(Junction { ..junction, cycle: 1 }) catch too_short { return too_short.least_cycle }
+  _ = plan_of(Junction { ..junction, cycle: 1 }) catch too_short { return too_short.least_cycle }
 
   1
 }
+
+pub fn plan_of(junction: Junction) -> Plan { plan.make(junction, runs.find(junction)) }

@@ -4,8 +4,7 @@
 import random
 import ./controller_model { run_controller }
 import ./description
-import ./plan { make }
-import ./samples
+import ./samples { plan_of }
 import ./share_model
 
 // A stage with a movement of its own. If it has a clearance, that movement waits for the warning of
@@ -109,7 +108,7 @@ fn needed_for_stage_minimum(min_green: Int) -> List<Int> {
     stage drive min-green {min_green}: road
     """)
 
-  make(junction).needed
+  plan_of(junction).needed
 }
 
 test needed_for_stage_minimum {
@@ -130,7 +129,7 @@ fn needed_for_shared_green(first_weight: Int, second_weight: Int) -> List<Int> {
     stage three weight 50: side
     """)
 
-  make(junction).needed
+  plan_of(junction).needed
 }
 
 test needed_for_shared_green {
@@ -157,7 +156,7 @@ test "a shared green and a long clearance each follow their own stages' weights"
     stage six weight 0: side
     """)
 
-  expect make(junction).needed == [3, 7, 1, 41, 21, 1]
+  expect plan_of(junction).needed == [3, 7, 1, 41, 21, 1]
 }
 
 test "two stages that are alike share a green alike, whatever the stages between them need" {
@@ -177,7 +176,7 @@ test "two stages that are alike share a green alike, whatever the stages between
     stage last: main
     """)
 
-  expect make(junction).needed == [3, 2, 1, 2, 1, 2, 1, 3]
+  expect plan_of(junction).needed == [3, 2, 1, 2, 1, 2, 1, 3]
 }
 
 // Dividing all three seconds among the four stages would give one to the first.
@@ -185,20 +184,20 @@ test "a green that just fits around two others leaves each with its own division
   inner = [Across { stages: [0, 1], extra: 2 }, Across { stages: [2, 3], extra: 1 }]
   outer = Across { stages: [0, 1, 2, 3], extra: 3 }
   junction = junction_of(brief_stages([1, 4, 1, 3, 1]), [inner[0], inner[1], outer])
-  expect make(junction).needed == [1, 3, 1, 2, 1]
+  expect plan_of(junction).needed == [1, 3, 1, 2, 1]
 }
 
 // The first three stages have a third of a second each, and the next two have half of one each.
 test "stages of weight 0 get the odd seconds if their remainders are the largest" {
   greens = [Across { stages: [0, 1, 2, 3, 4], extra: 2 }, Across { stages: [3, 4], extra: 1 }]
-  expect make(junction_of(brief_stages([1, 1, 1, 0, 0, 1]), greens)).needed == [1, 1, 1, 2, 2, 1]
+  expect plan_of(junction_of(brief_stages([1, 1, 1, 0, 0, 1]), greens)).needed == [1, 1, 1, 2, 2, 1]
 }
 
 // These rules give the answer for one requirement, or compare the answers for two junctions.
 
 // Expects just the extra seconds to be divided, by the weights of just the stages that they span.
 fn expect_divided_by_weight(stages: [OwnTimes], across: Across) {
-  needed = make(junction_of(stages, [across])).needed
+  needed = plan_of(junction_of(stages, [across])).needed
   further = List.filled_by(stages.size, stage => needed[stage] - needs_by_itself(stages, stage))
   expect further.sum() == across.extra
 
@@ -255,9 +254,9 @@ test "a shared green is divided as if it were alone, when no other has its stage
     if is_apart { greens.push(green) }
   }
 
-  together = make(junction_of(brief_stages(weights), greens)).needed
+  together = plan_of(junction_of(brief_stages(weights), greens)).needed
   for green in greens {
-    alone = make(junction_of(brief_stages(weights), [green])).needed
+    alone = plan_of(junction_of(brief_stages(weights), [green])).needed
     expect green.stages.map(stage => together[stage]) == green.stages.map(stage => alone[stage])
   }
 }
@@ -272,8 +271,8 @@ test "overlapping greens are divided alike, whatever the stages need by themselv
   greens = draw_greens(edit rng, stage_count, longest)
 
   stages = weights.map(weight => OwnTimes { weight, min_green: 1 + rng.below(longest) })
-  further = make(junction_of(brief_stages(weights), greens)).needed.map(length => length - 1)
-  expect make(junction_of(stages, greens)).needed
+  further = plan_of(junction_of(brief_stages(weights), greens)).needed.map(length => length - 1)
+  expect plan_of(junction_of(stages, greens)).needed
     == List.filled_by(stage_count, stage => stages[stage].min_green + further[stage])
 }
 
@@ -308,13 +307,13 @@ fn overlapping_junctions(seed: u32) -> List<Junction> {
 test "each stage's needed seconds are less than a second from its exact share" (seed: u32) {
   for junction in overlapping_junctions(seed) {
     exact = share_model.exact_shares(junction)
-    for stage, needed in make(junction).needed { expect exact.seconds_off(stage, needed) == 0 }
+    for stage, needed in plan_of(junction).needed { expect exact.seconds_off(stage, needed) == 0 }
   }
 }
 
 test "odd needed seconds go to the largest remainders where they fit" (seed: u32) {
   for junction in overlapping_junctions(seed) {
-    expect share_model.exact_shares(junction).rounded() == make(junction).needed
+    expect share_model.exact_shares(junction).rounded() == plan_of(junction).needed
   }
 }
 
@@ -342,7 +341,7 @@ test "odd seconds apart, a stage is only ahead of another if a green needs it to
   greens = draw_greens(edit rng, stage_count, longest)
 
   junction = junction_of(brief_stages(weights), greens)
-  needed = make(junction).needed
+  needed = plan_of(junction).needed
   seconds = share_model.exact_shares(junction).beyond_rounding(needed)
   for stage in 0..stage_count {
     for other in 0..stage_count {
@@ -359,7 +358,7 @@ test "odd seconds apart, a stage is only ahead of another if a green needs it to
 test "odd seconds apart, a stage of weight 0 has none that a weighted one could take" (seed: u32) {
   drawn = samples.draw_each_kind(seed, most_stages: 7, most_movements: 8, longest: 15).junction
   junction = samples.with_spare(drawn, 0)
-  lengths = make(junction).needed
+  lengths = plan_of(junction).needed
   seconds = share_model.exact_shares(junction).beyond_rounding(lengths)
   for from, giver in junction.stages {
     for to, taker in junction.stages {
@@ -386,7 +385,7 @@ test "beyond its own needs and odd seconds, a stage is only ahead if it must be"
   longest = 6
   drawn = samples.draw_each_kind(seed, most_stages: 6, most_movements: 5, longest: longest).junction
   junction = samples.with_spare(drawn, 0)
-  needed = make(junction).needed
+  needed = plan_of(junction).needed
   seconds = share_model.exact_shares(junction).beyond_rounding(needed)
   further = List.filled_by(needed.size, stage => {
     needed[stage] - least_working_length(junction, stage, ample: 5 * longest)

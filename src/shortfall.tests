@@ -1,10 +1,9 @@
 import ./description
-import ./plan
 import ./samples
 
 fn explanation(text: Str) -> Text {
   junction = description.read(text)
-  _ = plan.make(junction) catch too_short {
+  _ = samples.plan_of(junction) catch too_short {
     explained = explain(junction, too_short)
     return "{explained.headline}\n{explained.details}"
   }

@@ -24,10 +24,10 @@ pub fn Interval.stops(self, movement: Int) -> Bool {
 }
 
 // Second 0 is the first in which all of the first stage's movements are green.
-pub fn lay_out(junction: Junction, lengths: [Int]) -> List<Interval> {
+pub fn lay_out(junction: Junction, runs: [Run], lengths: [Int]) -> List<Interval> {
   require lengths.size == junction.stages.size, lengths.sum() == junction.cycle
 
-  layout = Layout.new(junction, lengths)
+  layout = Layout.new(junction, runs, lengths)
   origin = layout.stages[0].all_green
 
   var starts = layout.moments().map(moment => layout.since(origin, moment)).sorted()
@@ -56,7 +56,7 @@ type Layout {
 type StageTimes { all_green: Int, end: Int }
 type Green { start: Int, seconds: Int, warning: Int, red_amber: Int }
 
-fn Layout.new(junction: Junction, lengths: [Int]) -> Layout {
+fn Layout.new(junction: Junction, runs: [Run], lengths: [Int]) -> Layout {
   ends = ring.ends_of(lengths)
   stages = List.filled_by(ends.size, stage => {
     StageTimes { all_green: ends[stage] - lengths[stage], end: ends[stage] }
@@ -64,7 +64,7 @@ fn Layout.new(junction: Junction, lengths: [Int]) -> Layout {
 
   greens = List.filled(junction.movements.size, List<Green>())
   var layout = Layout { cycle: junction.cycle, stages, greens }
-  for run in runs.find(junction) { layout.add(junction, run, run.start(junction, ends)) }
+  for run in runs { layout.add(junction, run, run.start(junction, ends)) }
   layout
 }
 

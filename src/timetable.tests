@@ -2,7 +2,8 @@ import ./description
 
 // Writes each interval as its start, its stage, a > if it's a change, and a letter for each light.
 fn sketch(text: Str, lengths: [Int]) -> List<Text> {
-  lay_out(description.read(text), lengths).map(interval => {
+  junction = description.read(text)
+  lay_out(junction, runs.find(junction), lengths).map(interval => {
     lights =
       interval.lights.map(light => if light == :red_amber { "+" } else { light.name[..1] }).join("")
     "{interval.start} {if interval.is_change { ">" } else { "" }}{interval.stage} {lights}"
