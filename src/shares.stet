@@ -7,72 +7,102 @@ import ./junction { Junction }
 import ./ring { Gap }
 
 // Returns lengths that add up to `cycle` and meet the gaps, each less than a second from its share.
-// Each stage has to have one gap of its own, which spans no other stage.
 pub fn needed_lengths(junction: Junction, gaps: [Gap], cycle: Int) -> List<Int> {
-  own: List<Size> = List.filled_by(junction.stages.size, stage => {
-    gaps.find_where(gap => gap.to == stage and gap.from == junction.stage_before(stage))
-      else panic("each stage has a minimum")
-  })
-
-  rounded(exact_shares(junction, gaps, own, cycle), gaps, own, cycle)
-}
-
-// The length of each gap, in fractions of a second. A stage grows by lengthening its own gap. The
-// denominator can be a product of many sums of weights, so no Int would hold it.
-type Exact { parts: List<Integer>, per_second: Integer }
-
-// A stage stops when a closed chain that has its own gap is full. `own` has those gaps' positions.
-fn exact_shares(junction: Junction, gaps: [Gap], own: [Size], cycle: Int) -> Exact {
-  var exact = Exact {
-    parts: gaps.map(gap => Integer.from_int(gap.seconds)),
+  limits = Limits { stage_count: junction.stages.size, gaps, cycle }
+  weights = junction.stages.map(stage => Int(stage.weight))
+  var shares = Shares {
+    parts: limits.own_gaps().map(at => Integer.from_int(gaps[at].seconds)),
     per_second: Integer.from_int(1),
   }
 
   // Stages of weight 0 grow last, and alike.
-  weights = junction.stages.map(stage => Int(stage.weight))
-  for turn in [weights, weights.map(weight => if weight == 0 { 1 } else { 0 })] {
-    var rates = List.filled(gaps.size, 0)
-    for stage, at in own { rates[at] = turn[stage] }
-
-    // A chain that isn't the next to fill is kept for later, so that it needn't be found again.
-    var chains: List<List<Size>> = [own]
-    while chains.pop() is some(chain) {
-      if chain.all(at => rates[at] == 0) { continue }
-      grown = exact.filling(chain, gaps, rates, cycle)
-      if grown.overfull_chain(own.size, gaps, cycle) is some(sooner) {
-        chains.push(chain)
-        chains.push(sooner)
-      } else {
-        exact = grown
-        for at in chain { rates[at] = 0 }
-      }
-    }
-  }
-
-  exact
+  shares.grow(limits, weights)
+  shares.grow(limits, weights.map(weight => if weight == 0 { 1 } else { 0 }))
+  shares.rounded(limits)
 }
 
-// Returns the lengths once the gaps have grown at these rates until the chain just fills its laps.
-fn Exact.filling(self, chain: [Size], gaps: [Gap], rates: [Int], cycle: Int) -> Exact {
-  var room = @per_second.mul_int(cycle * chain.count(at => gaps[at].wraps()))
-  for at in chain { room = room.sub(@parts[at]) }
+// The gaps that the stages have to meet in the least cycle. A chain is a list of positions in
+// `gaps`.
+type Limits { stage_count: Size, gaps: [Gap], cycle: Int }
 
+// A stage's own gap spans no other stage, so it's what the stage needs by itself. Returns the stage
+// whose own gap is at this position, or none if that gap spans several.
+fn Limits.owner(self, at: Size) -> Size? {
+  gap = @gaps[at]
+  if gap.to == (gap.from + 1) % @stage_count { gap.to } else { none }
+}
+
+// Returns the position of each stage's own gap. Together they're a chain around the whole cycle.
+fn Limits.own_gaps(self) -> List<Size> {
+  var found = List<Size?>.filled(@stage_count, none)
+  for at in 0..@gaps.size {
+    if @owner(at) is some(stage) { found[stage] = at }
+  }
+
+  found.map(at => at else panic("each stage has a minimum"))
+}
+
+// Each stage's share is its parts over `per_second`. That can be a product of many sums of weights,
+// so no Int would hold it.
+type Shares { parts: List<Integer>, per_second: Integer }
+
+// Grows each stage at the rate of its weight, until a closed chain that has its own gap is full.
+fn Shares.grow(edit self, limits: Limits, weights: [Int]) {
+  var rates = copy weights  // A stage's rate is 0 once it has stopped.
+
+  // A chain that isn't the next to fill is kept for later, so that it needn't be found again.
+  var chains: List<List<Size>> = [limits.own_gaps()]
+  while chains.pop() is some(chain) {
+    stages = chain.filter_map(at => limits.owner(at))
+    chain_rate = stages.sum(stage => rates[stage])
+    if chain_rate == 0 { continue }
+
+    grown = @grown(rates, @room_in(limits, chain), chain_rate)
+    if grown.overfull_chain(limits) is some(sooner) {
+      chains.push(chain)
+      chains.push(sooner)
+    } else {
+      self = grown
+      for stage in stages { rates[stage] = 0 }
+    }
+  }
+}
+
+// Returns the length of a gap in parts. A stage's own gap is as long as its share.
+fn Shares.gap_parts(self, limits: Limits, at: Size) -> Integer {
+  if limits.owner(at) is some(stage) { return @parts[stage] }
+  @per_second.mul_int(limits.gaps[at].seconds)
+}
+
+// Returns the parts by which a closed chain falls short of its laps.
+fn Shares.room_in(self, limits: Limits, chain: [Size]) -> Integer {
+  var room = @per_second.mul_int(limits.cycle * chain.count(at => limits.gaps[at].wraps()))
+  for at in chain { room = room.sub(@gap_parts(limits, at)) }
+  room
+}
+
+// Returns the shares once the stages have grown at these rates until a chain has used up its room.
+fn Shares.grown(self, rates: [Int], room: Integer, chain_rate: Int) -> Shares {
   // The time that takes is the room over the chain's rate, here in its lowest terms.
-  rate = Integer.from_int(chain.sum(at => rates[at]))
+  rate = Integer.from_int(chain_rate)
   common = room.magnitude.gcd(rate.magnitude).to_integer()
   time = divided(room, common).quotient
   scale = to_int(divided(rate, common).quotient)
-  Exact {
-    parts: List.filled_by(gaps.size, at => @parts[at].mul_int(scale).add(time.mul_int(rates[at]))),
+  Shares {
+    parts: List.filled_by(rates.size, stage => {
+      @parts[stage].mul_int(scale).add(time.mul_int(rates[stage]))
+    }),
     per_second: @per_second.mul_int(scale),
   }
 }
 
-fn Exact.overfull_chain(self, stage_count: Size, gaps: [Gap], cycle: Int) -> List<Size>? {
-  lap = @per_second.mul_int(cycle)
-  var ends = List.filled(stage_count, Integer.from_int(0))
-  ring.settle(stage_count, gaps, (at, gap) => {
-    var earliest = ends[gap.from].add(@parts[at])
+// Returns a closed chain that's longer than its laps, if these shares make one.
+fn Shares.overfull_chain(self, limits: Limits) -> List<Size>? {
+  lap = @per_second.mul_int(limits.cycle)
+  lengths = List.filled_by(limits.gaps.size, at => @gap_parts(limits, at))
+  var ends = List.filled(limits.stage_count, Integer.from_int(0))
+  ring.settle(limits.stage_count, limits.gaps, (at, gap) => {
+    var earliest = ends[gap.from].add(lengths[at])
     if gap.wraps() { earliest = earliest.sub(lap) }
     if earliest.compare(ends[gap.to]) <= 0 { return false }
     ends[gap.to] = earliest
@@ -83,27 +113,32 @@ fn Exact.overfull_chain(self, stage_count: Size, gaps: [Gap], cycle: Int) -> Lis
 // Odd seconds go to the largest remainders where they fit, and in a tie to the earlier stage. One
 // fits if the other stages can still fill the cycle, with no more than their shares rounded up.
 // They can at first, since rounding down the exact end of each stage would meet every gap.
-fn rounded(exact: Exact, gaps: [Gap], own: [Size], cycle: Int) -> List<Int> {
-  shares = own.map(at => divided(exact.parts[at], exact.per_second))
-  var bounds = copy gaps, uneven = List<Size>()
-  for stage, share in shares {
-    bounds[own[stage]].seconds = to_int(share.quotient)
+fn Shares.rounded(self, limits: Limits) -> List<Int> {
+  seconds = @parts.map(parts => divided(parts, @per_second))
+  own_gaps = limits.own_gaps()
+  var bounds = copy limits.gaps, uneven = List<Size>()
+  for stage, share in seconds {
+    bounds[own_gaps[stage]].seconds = to_int(share.quotient)
     if not share.remainder.is_zero() { uneven.push(stage) }
   }
 
-  // A stage is no longer than `most` if the others take the rest of the cycle.
-  for stage, share in reverse shares {
+  // A stage is no longer than `most` if the others take the rest of the cycle. Each of these gaps
+  // pushes the end of the stage before, so listing the last stage first lets `ring.fits` follow
+  // them all in one pass. The other order gives the same answer, but may take a pass per stage.
+  for stage, share in reverse seconds {
     most = to_int(share.quotient) + share.remainder.sign()
-    bounds.push(Gap { from: stage, to: gaps[own[stage]].from, seconds: cycle - most })
+    previous = limits.gaps[own_gaps[stage]].from
+    bounds.push(Gap { from: stage, to: previous, seconds: limits.cycle - most })
   }
 
-  uneven.sort_with((a, b) => shares[a].remainder.compare(shares[b].remainder) > 0)
+  uneven.sort_with((a, b) => seconds[a].remainder.compare(seconds[b].remainder) > 0)
   for stage in uneven {
-    bounds[own[stage]].seconds += 1
-    if not ring.fits(own.size, bounds, cycle) { bounds[own[stage]].seconds -= 1 }
+    at = own_gaps[stage]
+    bounds[at].seconds += 1
+    if not ring.fits(limits.stage_count, bounds, limits.cycle) { bounds[at].seconds -= 1 }
   }
 
-  own.map(at => bounds[at].seconds)
+  own_gaps.map(at => bounds[at].seconds)
 }
 
 fn divided(number: Integer, divisor: Integer) -> big.Division {
