@@ -1,22 +1,7 @@
 #!/bin/sh
 # Tests the output and exit codes of the built program, $PROGRAM. It runs in an empty folder.
 set -eu
-
-# Runs a command, saves what it prints in the files out and err, and checks its exit code.
-expect_exit() {
-  expected_code=$1
-  shift
-  code=0
-  "$@" > out 2> err || code=$?
-  if [ "$code" != "$expected_code" ]; then
-    echo "$*: expected exit code $expected_code, but got $code: $(cat err)"
-    exit 1
-  fi
-}
-
-expect_text() {
-  grep -qF -- "$2" "$1" || { echo "expected '$2' in $1, but got: $(cat "$1")"; exit 1; }
-}
+. "$(dirname "$0")/helpers.sh"
 
 example=$(dirname "$0")/../examples/high-street.junction
 expect_exit 0 "$PROGRAM" "$example"
@@ -37,12 +22,12 @@ expect_text err 'eastbound with crossing'
 mv out table
 cat err table > both
 expect_exit 0 sh -c '"$0" --csv forgotten 2>&1' "$PROGRAM"
-cmp out both
+expect_same out both
 
 # The CSV and the exit code are the same if standard error is closed, has no reader or is full.
 expect_table_with() {
   expect_exit 0 sh -c "\"\$0\" --csv forgotten $1" "$PROGRAM"
-  cmp out table
+  expect_same out table
 }
 
 expect_table_with '2>&-'
