@@ -1,18 +1,17 @@
 # Signal Stages to Seconds
 
-Compiles a junction's traffic stages to a second-by-second table of lights. It builds the changes
-between stages, keeps shared movements green and divides the spare seconds by weight. If the cycle is
-too short, it shows which requirements are the reason.
+This command is for engineers who time traffic signals. You describe a junction as stages, each of which
+allows some vehicle and pedestrian movements, and it prints what every light shows in every second of
+the cycle. It builds the changes between stages, keeps shared movements green and divides the spare
+seconds by your weights. If the cycle is too short, it shows which requirements are the reason.
 
-    stet build                                       # writes tmp/main
-    tmp/main examples/high-street.junction           # stages, intervals and a chart, for review
-    tmp/main --csv examples/high-street.junction     # a row for each second
-    sed 's/cycle 70/cycle 35/' examples/high-street.junction | tmp/main    # why 35 s is too short
+Before a table is printed, proved checks confirm that it keeps your clearances, minimum greens and
+warnings, and adds up to your cycle. Reading your file and printing the table are only tested.
+[How sure is the answer?](#how-sure-is-the-answer) has the whole list.
 
-It exits with 0 for a table, 1 if the cycle is too short, 2 if the input can't be used, and 3 if the
-output couldn't be written.
+## Timing a junction
 
-## Describing a junction
+The file examples/crossing.junction describes a road with a pedestrian crossing:
 
     cycle 30
 
@@ -25,16 +24,12 @@ output couldn't be written.
     stage drive weight 3: road
     stage cross: walk
 
-- Times are whole seconds. Declare a movement above the lines that name it.
-- `clearance A -> B 2` says that A and B conflict, and that A is red for 2 seconds, after its warning,
-  before B turns green. Give both directions, or write `<->` if they're the same. **Movements with no
-  clearance are taken not to conflict.** The review lists such pairs if they share no stage, and
-  `--csv` lists them on standard error, ahead of its table.
-- `--csv` refuses a movement named `second` or `stage`, since it has columns with those headings.
-- Stages run in the order that they're written, and the first follows the last. A stage may have a
-  `weight`, and a `min-green` for which all its movements are green together. Both default to 1.
+From the top of the project, build the command and run it on that file:
 
-That junction's review is:
+    stet build
+    tmp/main examples/crossing.junction
+
+It prints this review:
 
     Cycle of 30 s: 22 s needed, 8 s spare
 
@@ -56,6 +51,65 @@ That junction's review is:
           0         10        20
     road  GGGGGGGGGGGGGaaa..............
     walk  ..................GGGGGGfffff.
+
+The 22 needed seconds are the least cycle that meets every requirement. The other 8 are spare, and the
+weights divide them 3 to 1. Second 0 is the first in which all of the first stage's movements are green.
+For a larger junction, try examples/high-street.junction.
+
+With `--csv`, it prints only the lights, with a row for each second:
+
+    tmp/main --csv examples/crossing.junction | head -n 3
+
+The first rows are:
+
+    second,stage,road,walk
+    0,drive,GREEN,red
+    1,drive,GREEN,red
+
+If you name no file, it reads standard input. This tries the same junction with a cycle of 21 s:
+
+    sed 's/cycle 30/cycle 21/' examples/crossing.junction | tmp/main
+
+That's too short, so it prints no table, and explains why on standard error:
+
+    stages: standard input: a cycle of 21 s is too short, and 22 s is the least that works
+
+    The longest chain of requirements that have to follow one another is:
+    Seconds  Line  Requirement             Then ends
+          3     3  warning of road
+          2     6  clearance road -> walk
+          4     4  minimum green of walk   stage cross
+          5     4  warning of walk
+          1     7  clearance walk -> road
+          7     3  minimum green of road   stage drive
+         22        in all, in one cycle
+
+It exits with 0 for a table, 1 if the cycle is too short, 2 if the input can't be used, and 3 if the
+output couldn't be written.
+
+## Describing a junction
+
+A description has one statement on each line, and `#` begins a comment. Times are whole seconds, and
+the parts in brackets are optional.
+
+    cycle SECONDS
+    vehicle NAME min-green SECONDS warning SECONDS [red-amber SECONDS]
+    pedestrian NAME min-green SECONDS warning SECONDS
+    clearance FROM -> TO SECONDS
+    stage NAME [weight NUMBER] [min-green SECONDS]: MOVEMENT...
+    early MOVEMENT in STAGE [by SECONDS]
+
+- Each vehicle or pedestrian is a movement, and has to be declared above the lines that name it. Its
+  warning follows each of its greens, and is amber for a vehicle and flashing for a pedestrian.
+- `clearance A -> B 2` says that A and B conflict, and that A is red for 2 seconds, after its warning,
+  before B turns green. Give both directions, or write `<->` if they're the same. **Movements with no
+  clearance are taken not to conflict.** The review lists such pairs if they share no stage, and
+  `--csv` lists them on standard error, ahead of its table.
+- Stages run in the order that they're written, and the first follows the last. A stage may have a
+  `weight`, and a `min-green` for which all its movements are green together. Both default to 1.
+- `--csv` refuses a movement named `second` or `stage`, since it has columns with those headings.
+
+## How the stages are timed
 
 When a stage ends, its movements all begin their warnings together, except those that the next stage
 allows too and those that ended early. Each of the next stage's movements turns green as soon as its
@@ -103,11 +157,9 @@ The road has to wait for the walk anyway, so the side road stays green for 14 s 
 
 ## Ending a movement early
 
-    early MOVEMENT in STAGE by SECONDS
-    early MOVEMENT in STAGE
-
-The movement's green ends that many seconds before the stage does, so that it clears while the rest of
-the stage runs. Its whole warning begins at once, and its clearances count from the end of that warning.
+The line `early walk in minor by 3` ends the walk's green 3 seconds before the stage `minor` ends, so that
+it clears while the rest of the stage runs. Its whole warning begins at once, and its clearances count
+from the end of that warning.
 
 Without `by`, it ends early by the fewest seconds, perhaps 0, for which it holds up nothing. That is, no
 movement of the next stage waits longer for it than for the stage's end and the stage's other movements.
@@ -149,11 +201,10 @@ The walk needs 10 s to clear and the side road needs 5, so the review has these:
 
 ## Red and amber before a green
 
-    vehicle road min-green 7 warning 3 red-amber 2
-
-A vehicle with this setting shows red-amber for that many seconds just before each of its greens. The
+A vehicle with `red-amber SECONDS` shows red-amber for that long just before each of its greens. The
 settings may come in any order, `red-amber 0` is the same as none, and a pedestrian can't have it. The
-intervals and the CSV say `red-amber`, and the chart has `+`. With that line, the first junction above has:
+intervals and the CSV say `red-amber`, and the chart has `+`. Add `red-amber 2` to the road's line in
+examples/crossing.junction, and its chart becomes:
 
     Second by second: G is green, a is amber, f is flashing, + is red-amber and . is red
           0         10        20
@@ -164,9 +215,37 @@ intervals and the CSV say `red-amber`, and the chart has `+`. With that line, th
   a movement stays green from one stage into the next.
 - Traffic is still stopped, so red-amber counts as red in a clearance and adds nothing to one. It may
   show whatever the other movements are showing.
-- It comes after the vehicle's own warning and at least a second of plain red. If its greens are too
-  close together for that, the green waits and the least cycle may rise. A "too short" chain shows those
-  seconds as `red-amber of NAME`.
+- It's never trimmed, and comes after the vehicle's own warning and at least a second of plain red. If
+  its greens are too close together for that, the green waits. That wait counts in the needed seconds, as
+  a clearance does, so the least cycle may rise. A "too short" chain shows it as `red-amber of NAME`.
+
+### Red-amber can move other greens
+
+The needed seconds are worked out for the least cycle, and not for yours. So red-amber that has plenty of
+room in your cycle can still change them, and leave fewer seconds to spare. Here the turn is green twice:
+
+    cycle 60
+    vehicle ahead min-green 7 warning 3
+    vehicle turn min-green 5 warning 3 red-amber 2
+    vehicle side min-green 7 warning 3
+    clearance ahead <-> side 2
+    clearance turn <-> side 2
+    stage lead: ahead turn
+    stage main weight 3: ahead
+    stage lag: ahead turn
+    stage minor: side
+
+Between the turn's greens in `lead` and `lag`, it needs 3 s of amber, 1 s of red and 2 s of red-amber.
+Those last 2 s raise the least cycle from 31 s to 33 s, and go to `main` as needed seconds. That leaves
+`lag` and `minor` with one spare second fewer each. Without the red-amber, the chart has these rows:
+
+    turn   GGGGGGGGGGaaa..............GGGGGGGGGGGaaa...................
+    side   ...........................................GGGGGGGGGGGGaaa..
+
+With it, the turn's second green and the side road's green are each a second shorter:
+
+    turn   GGGGGGGGGGaaa..............++GGGGGGGGGGaaa................++
+    side   ............................................GGGGGGGGGGGaaa..
 
 ## How sure is the answer?
 
@@ -198,8 +277,8 @@ When a "too short" passes:
 So "too short" is about your stages and early ends as written. Others might fit.
 
 **Proved.**
-- The stages' needed and spare seconds add up to the cycle, and each stage's share of the spare seconds
-  is less than a second from what its weight asks for. Which stages get the needed seconds is only tested.
+- The stages' needed and spare seconds add up to the cycle, and each stage's spare seconds are
+  less than a second from what its weight asks for. Which stages get the needed seconds is only tested.
 - An early end without `by` gets the fewest seconds for which no movement of the next stage has to wait
   longer for it than for the stage's end and the stage's other movements. Any of those that's also being
   worked out is left out. Seconds that you gave with `by` aren't changed.
@@ -211,7 +290,7 @@ So "too short" is about your stages and early ends as written. Others might fit.
   standard error. If that can't be written, you get the CSV without them.
 - A CSV's headings all differ, which is checked before each one.
 
-**Only tested,** by examples and on random junctions:
+**Only tested.** The rest is tested by examples and on random junctions:
 - That no check ever stops the program, and that the cycle named as the least does get a table, unless
   it's above the limit of 999,999,999.
 - That each movement turns green as soon as it may, and then stays green for the rest of the change,
@@ -222,7 +301,8 @@ So "too short" is about your stages and early ends as written. Others might fit.
 - That the table stops saying `to STAGE` as soon as all of that stage's movements are green.
 - That red-amber which has room moves no green and changes no stage's seconds. This is tested only where
   every stage's own `min-green` is longer than any warning, second of red and red-amber together.
-  **Otherwise greens can move, even in a long cycle.** REVIEWS.md has an example.
+  **Otherwise greens can move, even in a long cycle,** as [the example above](#red-amber-can-move-other-greens)
+  shows.
 - That each stage's needed seconds are less than a second from its exact share, and who gets the odd ones,
   against a model in exact fractions. Who gets an odd spare second is tested by examples alone.
 - Finding the pairs that share no stage and have no clearance, and listing them in the review.
@@ -232,7 +312,21 @@ So "too short" is about your stages and early ends as written. Others might fit.
 - Printing. The review, its chart and the CSV are read back and compared with the table, and each row
   of a "too short" with the line of the description that it quotes.
 
-The claims are on `compile` in src/compiler.stet, on `make` in src/plan.stet, on `moves` in
-src/stage_ends.stet, on `read` in src/description.stet, on `work_out` in src/early_ends.stet, on
-`repeated_heading` in src/report.stet, and above `main` in src/main.stet. Their terms are defined in
-src/safety.stet, src/blame.stet, src/plan.stet, src/requirements.stet and src/early_ends.stet.
+## Working on the code
+
+src/main.stet reads a description with src/description.stet, and hands it to `compile` in
+src/compiler.stet. That finds each green and what it waits for (src/runs.stet), decides how long each
+stage lasts (src/plan.stet), lays out the lights (src/timetable.stet) and checks them (src/safety.stet).
+src/report.stet prints the table, and src/shortfall.stet explains a cycle that's too short. NOTES.md has
+the rules that a change has to keep.
+
+The claims are on `compile`, on `make` in src/plan.stet, on `shifts` in src/stage_ends.stet, on `read` in
+src/description.stet, on `work_out` in src/early_ends.stet, on `repeated_heading` in src/report.stet, and
+above `main` in src/main.stet. Their terms are defined in src/safety.stet, src/blame.stet, src/plan.stet,
+src/runs.stet, src/needs.stet and src/early_ends.stet.
+
+A module's tests are in the .tests file beside it. Those in src/end_to_end/ run the whole command, with a
+file for each subject, and the scripts in test/ run the built program. These two commands check it all:
+
+    stet prove --thorough
+    stet test --thorough --scripts

@@ -3,6 +3,10 @@
 set -eu
 . "$(dirname "$0")/helpers.sh"
 
+# This is the example in README.md.
+expect_exit 0 "$PROGRAM" "$(dirname "$0")/../examples/crossing.junction"
+expect_text out 'Cycle of 30 s: 22 s needed, 8 s spare'
+
 example=$(dirname "$0")/../examples/high-street.junction
 expect_exit 0 "$PROGRAM" "$example"
 expect_text out 'Cycle of 70 s: 39 s needed, 31 s spare'
