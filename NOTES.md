@@ -1,40 +1,28 @@
 # Notes
 
-## Open questions about the spec
-None.
-
 ## Rules that must always hold
 1. Conflicting movements are never green together.
 2. Every clearance that I supplied holds, across a short stage and across the end of the cycle too.
+   Red-amber counts as red in a clearance.
 3. The intervals add up exactly to the cycle length.
 4. My stages run in order, and a movement allowed in consecutive stages stays green between them.
-5. Every green lasts its minimum, and is followed by its whole warning and then by red.
-6. Spare seconds are divided by my weights, to within a second.
-7. I'm told that the cycle is too short only when it is, and the requirements shown are the reason.
-8. I never get a table, in either form, without being told of every pair that shares no stage and has
-   no clearance.
-9. No two columns of a CSV have the same heading.
-10. A green that I end early ends exactly its seconds before its stage does, and no other green ends
-    before its stage. Rules 1 to 7 hold with early ends too.
-11. A movement whose seconds were worked out never holds up a movement of the next stage.
-12. Each green of a vehicle with `red-amber` comes straight after exactly its seconds of red-amber, which
-    shows at no other time. Rules 1 to 7 hold with red-amber too. It counts as red in a clearance, but
-    not as the red of rule 5.
-13. No stage with a weight above 0 could end a second further into the change after it without some green
-    beginning later.
-14. Moving a stage's end shortens no green, and every clearance, minimum, warning and red-amber still
-    holds. Rule 6 is about the seconds before the ends move.
+5. Every green lasts its minimum, and is followed by its whole warning and then by at least a second of
+   plain red.
+6. Each green of a vehicle with `red-amber` comes straight after exactly its seconds of red-amber, which
+   shows at no other time.
+7. A green that I end early ends exactly its seconds before its stage does, and no other green ends
+   before its stage.
+8. A movement whose early end was worked out never holds up a movement of the next stage.
+9. Before the stages' ends move, the spare seconds are divided by my weights, to within a second.
+10. No stage with a weight above 0 could end a second further into the change after it without some green
+    beginning later. Moving an end shortens no green.
+11. I'm told that the cycle is too short only when it is, and the requirements shown are the reason.
+12. I never get a table, in either form, without being told of every pair that shares no stage and has
+    no clearance. The one exception is `--csv` when standard error can't be written, which prints its
+    table and gives the same exit code as if it could.
+13. No two columns of a CSV have the same heading.
 
 ## Other rules
-- Second 0 is the first in which all of the first stage's movements are green.
-- The spare seconds are the cycle less the least cycle that meets every requirement.
-- Every movement has to be given a minimum green.
-- A movement shows plain red for at least a second between its warning and its own next red-amber or
-  green.
-- Red-amber is never trimmed. If it doesn't fit after the vehicle's own warning and second of red, the
-  green waits for it. That wait counts in the needed seconds and the least cycle, as a clearance does,
-  even where that moves other greens. A "too short" chain shows it as `red-amber of NAME`, after the row
-  for the second of red.
 - A pedestrian's line is refused even for `red-amber 0`.
 - A warning may run on into the next stage, if it conflicts with nothing there.
 - A movement that every stage allows is green all the time, whatever its minimum.
@@ -48,16 +36,16 @@ None.
 - A stage of weight 0 may have a share of the further needed seconds, if the only way to move them also
   shortens a stage with a weight.
 - An odd spare second goes to the largest remainder, and in a tie to the earlier stage.
-- When the cycle is too short, only the longest chain of requirements is shown, on standard error.
-  Shortening it may bring another to light. A chain can span several cycles, if greens overlap.
+- When the cycle is too short, only the longest chain of requirements is shown. Shortening it may bring
+  another to light. A chain can span several cycles, if greens overlap.
+- In a chain, the row for red-amber comes after the row for the second of red.
 - A chain has no row for 0 seconds, so none for an early end that was worked out as 0. Where a stage's
   minimum is followed by several equally early ends, it names the one that was written first.
 - A chain never blames a movement whose seconds were worked out for the wait of one in the next stage.
   It shows what that one waits for anyway.
-- If standard error can't be written, `--csv` can't tell me of the pairs in rule 8, and still prints its
-  table with the same exit code. A refusal and a "too short" list no pairs.
-- A refusal gives one mistake, from the first of these groups that has any. Within a group, it's the one
-  on the earliest line.
+- A refusal and a "too short" don't list the pairs that have no clearance.
+- A refusal comes ahead of "too short". It gives one mistake, from the first of these groups that has
+  any. Within a group, it's the one on the earliest line.
   1. The text isn't UTF-8.
   2. A line can't be read. That includes a number out of range, a name that isn't declared above it,
      anything that's given twice, an empty stage, and an `early` line whose seconds are 0 or whose stage
@@ -68,7 +56,7 @@ None.
   5. Every weight is 0.
   6. The next stage allows an `early` line's movement too, or the line is the last of those that leave a
      stage with no movement that lasts to its end, even if some would be worked out as 0.
-  7. With `--csv`, a movement's name would repeat a heading. This still comes ahead of "too short".
+  7. With `--csv`, a movement's name would repeat a heading.
 - The review has a row for each `early` line, in the order written, and no such table if there's none.
 - A line ends with LF or CR LF. Any other line break with text on both sides of it, such as a lone CR,
   is refused, even in a comment.
